@@ -1,0 +1,89 @@
+// The helper process. This is the only code that touches the tree, and any call here may hang.
+import file_details
+import io
+import system
+import unix
+import ./protocol { Answer, Job, Message, Progress }
+import ./totals { ByteCount, Facts, Kind }
+
+// The system's reason for failing a call.
+type Refusal { reason: Text }
+
+// Does each job that arrives on standard input, until that ends.
+pub fn serve(top: Path) {
+  send(:ready)
+  io.each_stdin_line(line => perform(top, Job.parse(line), progress => send(:progress(progress))))
+}
+
+// Nothing is buffered, or a stall would be blamed on an earlier step.
+fn send(message: Message) { io.write_stdout(message.line()) }
+
+fn perform(top: Path, job: Job, report: fn(Progress) fails io.Error) {
+  {
+    folder = descend(top, job, report)
+    match job.work {
+      :list => list(folder, report)
+      :examine(names) => for name in names { report(:examined(examine(folder, name))) }
+    }
+  } catch Refusal(refusal) {
+    report(:failed(refusal.reason))
+  }
+}
+
+// Opens one name at a time, which follows no link, works at any depth and shows which folder hangs.
+fn descend(top: Path, job: Job, report: fn(Progress) fails io.Error) -> io.Folder {
+  var folder = ask(() => io.Folder.open_to_read(top))
+  report(:opened)
+  for name in job.folder {
+    folder = ask(() => folder.subfolder(name))
+    report(:opened)
+  }
+
+  folder
+}
+
+// Reads only names, a batch at a time, so those that come before a bad block aren't lost.
+fn list(folder: io.Folder, report: fn(Progress) fails io.Error) {
+  var names = next_names(folder, from_start: true)
+  while not names.is_empty() {
+    report(:found(names))
+    names = next_names(folder, from_start: false)
+  }
+
+  report(:listed)
+}
+
+fn next_names(folder: io.Folder, from_start: Bool) -> List<Text> {
+  ask(() => match FileInfo.read_names(folder.handle, from_start) {
+    :ok(entries) => entries.map(entry => entry.text())
+    :failed(reason) => fail folder.error("", reason)
+  })
+}
+
+fn examine(folder: io.Folder, name: Str) -> Answer {
+  metadata = ask(
+    () => file_details.metadata_in(folder, name) else fail folder.error(name, :missing)
+  ) catch refusal {
+    return :refused(refusal.reason)
+  }
+
+  bytes = ByteCount.of(metadata.size) else return :refused("its size is negative")
+  :facts(Facts { kind: kind_of(metadata.kind), bytes })
+}
+
+table kind_of(kind: system.FileKind) -> Kind {
+  :file   => :file
+  :folder => :folder
+  :link   => :link
+  :pipe or :socket or :char_device or :block_device or :unknown => :other
+}
+
+// Makes a call to the system. It fails with the exact cause if there is one, since an io.Error
+// doesn't tell a failing disk from a stale mount.
+fn ask<T: Owned>(call: fn() -> T fails io.Error) -> T {
+  FileInfo.forget_causes()
+  call() catch e {
+    cause = FileInfo.take_cause(e.reason)
+    fail Refusal { reason: if cause is some(exact) { "{exact}" } else { "{e.reason}" } }
+  }
+}

@@ -1,0 +1,38 @@
+import system { FakeDisk }
+
+with Fs, Disk, FileInfo, FileControl = FakeDisk.new()
+
+fn reports_of(job: Job) -> List<Progress> {
+  var reports = List<Progress>()
+  perform("top", job, progress => reports.push(progress))
+  reports
+}
+
+test "a listing reports each folder on the way, and then the names" {
+  Fs.files["top/a/b/note"] = []
+  expect reports_of(Job { folder: ["a", "b"], work: :list })
+    == [:opened, :opened, :opened, :found(["note"]), :listed]
+}
+
+test "each name gets an answer, even after one that has gone" {
+  Fs.files["top/note"] = [1, 2, 3]
+  expect reports_of(Job { folder: [], work: :examine(["gone", "note"]) }) == [
+    :opened,
+    :examined(:refused("no such file or directory")),
+    :examined(:facts(Facts { kind: :file, bytes: 3 })),
+  ]
+}
+
+test "a link is described, and never followed" {
+  Fs.files["top/real/note"] = []
+  file_details.make_symlink("real", "top/link")
+  expect reports_of(Job { folder: [], work: :examine(["link"]) })
+    is [:opened, :examined(:facts(Facts { kind: :link, .. }))]
+  expect reports_of(Job { folder: ["link"], work: :list }) is [:opened, :failed(_)]
+}
+
+test "a listing that fails isn't reported as over" {
+  Fs.files["top/note"] = []
+  FileInfo.read_names.answer_next(:failed(:denied))
+  expect reports_of(Job { folder: [], work: :list }) == [:opened, :failed("access is denied")]
+}
