@@ -1,0 +1,99 @@
+// What's known of one folder, and the work that follows from each report or stall in it.
+import ./ledger { Ledger }
+import ./protocol { Answer, Names }
+import ./tries { Setback, Tries }
+
+// Enough to make a job worth handing out, and few enough for helpers to share a large folder.
+const names_per_job = 256
+
+pub type Folder {
+  pub readonly ledger: Ledger = Ledger.new(),
+  pub readonly opening: Tries = Tries.new(),
+  pub readonly listing: Tries = Tries.new(),
+  // The entries on which a helper was lost, even if they answered later.
+  pub readonly suspects: Map<Text, Tries> = Map(),
+  // The entries that the system answered with an error, and that error.
+  pub readonly refusals: Map<Text, Text> = Map(),
+}
+
+pub fn Folder.new() -> Folder { Folder {} }
+
+pub fn Folder.opened(edit self) { @opening.renew() }
+
+// Takes a batch of names from a listing, and returns the new ones in pieces to examine.
+pub fn Folder.found(edit self, names: [Text]) -> List<Names> {
+  var new_names = List<Text>()
+  for name in names {
+    if @ledger.list(name) { new_names.push(name) }
+  }
+
+  if not new_names.is_empty() { @listing.renew() }
+  var pieces = List<Names>()
+  for piece in new_names.chunks(names_per_job) { pieces.push(copy piece) }
+  pieces
+}
+
+pub fn Folder.listed(edit self) { @ledger.end_listing() }
+
+// Returns whether this is the first answer for that name.
+pub fn Folder.examined(edit self, name: Text, answer: Answer) -> Bool {
+  match answer {
+    :facts(facts) => @ledger.answer(name, facts)
+    :refused(reason) => {
+      is_first = @ledger.answer(name, none)
+      if is_first { @refusals[name] = reason }
+      is_first
+    }
+  }
+}
+
+pub fn Folder.failed_to_open(edit self, setback: Setback) { @opening.record(setback) }
+
+// Returns whether to list it again.
+pub fn Folder.failed_to_list(edit self, setback: Setback, retries: Size) -> Bool {
+  claim result == not @listing.are_used_up(retries)
+  claim result or @listing.causes.size >= 1 + retries
+
+  @listing.record(setback)
+  not @listing.are_used_up(retries)
+}
+
+// A helper was lost on `suspect` before it reached `siblings`. Returns the pieces to examine next.
+// Halving the siblings lets the next jobs start in different parts of the folder.
+pub fn Folder.failed_to_examine(
+  edit self,
+  suspect: Text,
+  siblings: [Text],
+  setback: Setback,
+  retries: Size,
+) -> List<Names> {
+  // Every sibling is handed on, and never behind the suspect.
+  claim every sibling in siblings {
+    any piece in result { piece.has(sibling) }
+  }
+
+  claim siblings.has(suspect)
+    or every piece in result { piece == [suspect] or not piece.has(suspect) }
+
+  // The pieces get smaller.
+  claim every piece in result { piece.size == 1 or 2 * piece.size <= siblings.size + 1 }
+
+  // The suspect is retried until it has had its retries, and then no more.
+  claim @suspects.get(suspect) is some(tries)
+    and if tries.are_used_up(retries) {
+      tries.causes.size >= 1 + retries
+        and (siblings.has(suspect) or every piece in result { not piece.has(suspect) })
+    } else {
+      any piece in result { piece == [suspect] }
+    }
+
+  var pieces = List<Names>()
+  middle = siblings.size / 2
+  if middle > 0 { pieces.push(copy siblings[..middle]) }
+  if middle < siblings.size { pieces.push(copy siblings[middle..]) }
+
+  edit tries = @suspects.get_or_insert(suspect, Tries.new())
+  tries.record(setback)
+  if not tries.are_used_up(retries) { pieces.push([suspect]) }
+  pieces
+}

@@ -1,0 +1,62 @@
+// The record of one step that has gone wrong, which decides whether it's tried again.
+
+// Why a helper didn't get past a step.
+pub type Cause = stalled | helper_died | refused(Text)
+
+// Jobs are numbered as they're handed out. `job` is the one that went wrong, and `next_job` is the
+// first to be handed out after that was noticed.
+pub data Setback { cause: Cause, job: Int, next_job: Int } where job < next_job
+
+pub type Tries {
+  pub readonly causes: List<Cause> = [],
+  // The first failed try and the retries that followed it, since the step last got anywhere.
+  pub readonly failed_in_a_row: Size = 0,
+  first_retry_job: Int = 0,
+}
+  claim @failed_in_a_row <= @causes.size
+
+pub fn Tries.new() -> Tries { Tries {} }
+
+// Several helpers may run into one hung folder together. That's a single try, since a job is only
+// a retry if it was handed out after the last failure.
+pub fn Tries.record(edit self, setback: Setback) {
+  claim @causes == old @causes + [setback.cause]
+  claim if setback.job >= old @first_retry_job {
+    @failed_in_a_row == old @failed_in_a_row + 1 and @first_retry_job == setback.next_job
+  } else {
+    @failed_in_a_row == old @failed_in_a_row and @first_retry_job == old @first_retry_job
+  }
+
+  @causes.push(setback.cause)
+  if setback.job >= @first_retry_job {
+    @failed_in_a_row += 1
+    @first_retry_job = setback.next_job
+  }
+}
+
+// A folder is opened for every job below it, so occasional stalls mustn't add up over a survey.
+pub fn Tries.renew(edit self) { @failed_in_a_row = 0 }
+
+pub fn Tries.are_used_up(self, retries: Size) -> Bool {
+  claim if result { @causes.size >= 1 + retries }
+
+  @failed_in_a_row > retries
+}
+
+test "a step gets one try and its retries" (retries: u8) {
+  var tries = Tries.new()
+  for job in 0..=Int(retries) {
+    expect not tries.are_used_up(retries)
+    tries.record(Setback { cause: :stalled, job, next_job: job + 1 })
+  }
+
+  expect tries.are_used_up(retries)
+  tries.renew()
+  expect not tries.are_used_up(retries)
+}
+
+test "helpers that stall together use up no retry" {
+  var tries = Tries.new()
+  for job in 0..4 { tries.record(Setback { cause: :stalled, job, next_job: 4 }) }
+  expect not tries.are_used_up(1)
+}
