@@ -1,0 +1,174 @@
+// The state of a whole survey: it hands out jobs, takes in their progress, and works out which step
+// is to blame when one is abandoned. It knows nothing of processes or of time.
+import ./folder { Folder }
+import ./protocol { Answer, Job, Progress, Work }
+import ./tries { Cause, Setback }
+
+pub type FolderId = index of Survey.nodes
+
+// The top of the tree has no parent, and an empty name.
+pub data Node { parent: FolderId?, name: Text, folder: Folder = Folder.new() }
+
+data Piece { place: FolderId, work: Work }
+
+pub type Survey {
+  pub readonly retries: Size,
+  pub readonly nodes: List<Node> = [],
+  // A stack, so that the survey goes depth first and few names are waiting at once.
+  fresh: List<Piece> = [],
+  // What abandoned jobs left. It comes after the fresh work, which gives the disk time to recover.
+  leftovers: Deque<Piece> = Deque(),
+  // The work that a given-up folder stands in the way of. It's kept, since a helper that's still
+  // running may yet get an answer from that folder.
+  held: Map<FolderId, List<Piece>> = Map(),
+  next_job: Int = 0,
+}
+
+// A job that has been handed out, and how far it has got.
+pub type Assignment {
+  pub readonly job: Job,
+  number: Int,
+  route: List<FolderId>,  // from the top down to the job's folder
+  opened: Size = 0,
+  answered: Size = 0,
+}
+
+pub type Action = open | list | examine
+
+// One thing that a helper asks of the system. `path` leads down from the top.
+pub data Step { action: Action, path: List<Text> }
+
+// A helper reported something that isn't the next step of its job.
+pub data OutOfTurn {}
+
+pub fn Survey.new(retries: Size) -> Survey {
+  var survey = Survey { retries }
+  survey.add_folder(none, "")
+  survey
+}
+
+fn Survey.add_folder(edit self, parent: FolderId?, name: Str) {
+  @nodes.push(Node { parent, name })
+  @fresh.push(Piece { place: FolderId.at(@nodes, @nodes.size - 1), work: :list })
+}
+
+fn Survey.route_to(self, place: FolderId) -> List<FolderId> {
+  var route: List<FolderId> = [place], at = place
+  while @nodes[at].parent is some(parent) {
+    route.push(parent)
+    at = parent
+  }
+
+  route.reversed()
+}
+
+pub fn Survey.path_of(self, place: FolderId) -> List<Text> {
+  @route_to(place)[1..].map(id => copy @nodes[id].name)
+}
+
+// Returns none if there's nothing to hand out. The survey is over once no job is running either.
+pub fn Survey.assign(edit self) -> Assignment? {
+  while (@fresh.pop() else @leftovers.pop_front()) is some(piece) {
+    route = @route_to(piece.place)
+    if @obstacle(route) is some(given_up) {
+      @held.get_or_insert(given_up, []).push(piece)
+      continue
+    }
+
+    job = Job { folder: @path_of(piece.place), work: piece.work }
+    @next_job += 1
+    return Assignment { job, number: @next_job - 1, route }
+  }
+
+  none
+}
+
+fn Survey.obstacle(self, route: [FolderId]) -> FolderId? {
+  route.first_where(id => @nodes[id].folder.opening.are_used_up(@retries))
+}
+
+fn Survey.release_held(edit self, place: FolderId) {
+  for piece in take (@held.swap_remove(place) else return) { @leftovers.push_back(piece) }
+}
+
+// Takes in one report, and says whether that was the job's last.
+pub fn Survey.record(edit self, edit assignment: Assignment, progress: Progress) -> Bool {
+  place = assignment.place()
+  match (assignment.action(), progress) {
+    (_, :failed(reason)) => {
+      _ = @abandon(assignment, :refused(reason))
+      true
+    }
+    (:open, :opened) => {
+      @nodes[place].folder.opened()
+      @release_held(place)
+      assignment.opened += 1
+      false
+    }
+    (:list, :found(names)) => {
+      pieces = @nodes[place].folder.found(names)
+      for piece in take pieces { @fresh.push(Piece { place, work: :examine(piece) }) }
+      false
+    }
+    (:list, :listed) => {
+      @nodes[place].folder.listed()
+      true
+    }
+    (:examine, :examined(answer)) => {
+      @record_answer(place, assignment.unanswered()[0], answer)
+      assignment.answered += 1
+      assignment.unanswered().is_empty()
+    }
+    else => fail OutOfTurn {}
+  }
+}
+
+fn Survey.record_answer(edit self, place: FolderId, name: Text, answer: Answer) {
+  is_first = @nodes[place].folder.examined(name, answer)
+  if is_first and answer is :facts(facts) and facts.kind == :folder { @add_folder(place, name) }
+}
+
+// Ends a job that won't finish, and queues what it left. Returns the step that's to blame, which is
+// the only one that loses a retry.
+pub fn Survey.abandon(edit self, assignment: Assignment, cause: Cause) -> Step {
+  setback = Setback { cause, job: assignment.number, next_job: @next_job }
+  place = assignment.place()
+  var path = @path_of(place)
+  edit at_fault = @nodes[place].folder
+  match assignment.action() {
+    :open => {
+      at_fault.failed_to_open(setback)
+      @leftovers.push_back(Piece { place: assignment.destination(), work: assignment.job.work })
+    }
+    :list => if at_fault.failed_to_list(setback, @retries) {
+      @leftovers.push_back(Piece { place, work: :list })
+    }
+    :examine => {
+      names = assignment.unanswered()
+      pieces = at_fault.failed_to_examine(names[0], names[1..], setback, @retries)
+      for piece in pieces { @leftovers.push_back(Piece { place, work: :examine(piece) }) }
+      path.push(names[0])
+    }
+  }
+
+  Step { action: assignment.action(), path }
+}
+
+// What the helper is doing now.
+fn Assignment.action(self) -> Action {
+  if @opened < @route.size { :open } else if @job.work is :list { :list } else { :examine }
+}
+
+// The folder that the helper is opening, or working in.
+fn Assignment.place(self) -> FolderId {
+  if @opened < @route.size { @route[@opened] } else { @destination() }
+}
+
+fn Assignment.destination(self) -> FolderId { @route[@route.size - 1] }
+
+fn Assignment.unanswered(self) -> [Text] {
+  match @job.work {
+    :list => []
+    :examine(names) => names[@answered..]
+  }
+}

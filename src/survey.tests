@@ -1,0 +1,43 @@
+import ./totals { Facts }
+
+const a_file = Progress.examined(:facts(Facts { kind: :file }))
+const a_folder = Progress.examined(:facts(Facts { kind: :folder }))
+
+// Hands out the next job, and has it report this much.
+fn Survey.play(edit self, reports: [Progress]) -> Assignment {
+  var assignment = @assign() else panic("there's no job")
+  for progress in reports { _ = @record(edit assignment, progress) }
+  assignment
+}
+
+test "a stall is blamed on the step after the last report" {
+  var survey = Survey.new(2)
+  expect survey.abandon(survey.play([]), :stalled) == Step { action: :open, path: [] }
+
+  listing = survey.play([:opened, :found(["a", "b", "c"])])
+  expect survey.abandon(listing, :stalled) == Step { action: :list, path: [] }
+
+  examining = survey.play([:opened, a_folder])
+  expect survey.abandon(examining, :stalled) == Step { action: :examine, path: ["b"] }
+
+  descending = survey.play([:opened])
+  expect survey.abandon(descending, :stalled) == Step { action: :open, path: ["a"] }
+}
+
+test "work below a given-up folder resumes if another helper gets in after all" {
+  var survey = Survey.new(0)
+  _ = survey.play([:opened, :found(["a", "b"]), :listed])
+  _ = survey.play([:opened, a_folder, a_folder])
+  stuck = survey.play([])
+  var slow = survey.play([])
+  _ = survey.abandon(stuck, :stalled)
+  expect survey.assign() is none
+
+  _ = survey.record(edit slow, :opened)
+  expect survey.play([]).job == stuck.job
+}
+
+test "a report that's out of turn is rejected" {
+  var survey = Survey.new(2)
+  expect survey.play([:opened, a_file]) fails OutOfTurn {}
+}
