@@ -1,0 +1,151 @@
+// Runs the helper processes: keeps them supplied with jobs, and replaces any that falls silent.
+import children { Children, Event }
+import exec
+import io
+import streams { LineReader }
+import system
+import tasks
+import ./protocol { Message }
+import ./survey { Assignment, OutOfTurn, Survey }
+import ./tries { Cause }
+
+// A helper that's slow to start says nothing about the tree, so it isn't held to a short timeout.
+const least_time_to_start = 30s
+
+// A process that's stuck in the kernel may outlast SIGKILL, so it isn't waited for.
+const disposal = exec.StopOptions { signal: :kill, grace: 0s, after_kill: 1s }
+
+type State = starting | idle | busy(Assignment)
+
+type Helper {
+  state: State,
+  deadline: MonotonicTime,  // for its next report, unless it's idle
+  lines: LineReader,
+}
+
+pub type Pool {
+  size: Size,
+  timeout: Duration,
+  processes: Children<Int> = Children<Int>.new(system.no_limit),
+  // An abandoned helper leaves this at once, and whatever its process then says is ignored.
+  helpers: Map<Int, Helper> = Map(),
+  next_key: Int = 0,
+}
+
+pub data NoHelpers {}
+
+pub fn Pool.new(size: Size, timeout: Duration) -> Pool { Pool { size, timeout } }
+
+// Works until the survey is over.
+pub fn Pool.run(edit self, top: Path, edit survey: Survey) {
+  while not tasks.is_canceled() {
+    if @size == 0 { fail NoHelpers {} }
+    while @helpers.size < @size { @start_helper(top) }
+    @hand_out_jobs(edit survey)
+    if @is_out_of_work() { return }
+
+    // Silence is judged as of before the pipes are read. So if it's this process that was held up,
+    // as by Ctrl-Z, the reports that are waiting there still count.
+    now = Clock.monotonic()
+    tasks.limit_waits(@time_to_next_deadline(now), () => @processes.wait())
+    while @processes.next() is some(event) { @handle(event, edit survey) }
+    for key in @silent_helpers(now) { @abandon(key, :stalled, edit survey) }
+  }
+}
+
+fn Pool.start_helper(edit self, top: Path) {
+  // It shares none of our streams, since a helper that can't be killed would hold a pipeline open.
+  options = exec.Start {
+    input: :pipe,
+    output: :pipe,
+    error: :pipe,
+    group: :new_group,
+    argv0: "survey",
+    input_permit: exec.any_input(),
+  }
+
+  started = exec.start("/proc/self/exe --as-helper -- {exec.any_argument(top)}", options)
+  _ = @processes.add(@next_key, started, stop: disposal)
+  @helpers[@next_key] = Helper {
+    state: :starting,
+    deadline: Clock.monotonic() + max(@timeout, least_time_to_start),
+    lines: LineReader.new(system.no_limit),
+  }
+
+  @next_key += 1
+}
+
+fn Pool.hand_out_jobs(edit self, edit survey: Survey) {
+  for key, edit helper in @helpers {
+    if helper.state is not :idle { continue }
+    assignment = survey.assign() else return
+
+    // This is only refused by a helper that has died, and its exit then gives the job back.
+    _ = @processes.send(key, assignment.job.line())
+    helper.state = :busy(assignment)
+    helper.deadline = Clock.monotonic() + @timeout
+  }
+}
+
+// After `hand_out_jobs`, an idle helper means that no job was left for it.
+fn Pool.is_out_of_work(self) -> Bool {
+  @helpers.any((_, helper) => helper.state is :idle)
+    and not @helpers.any((_, helper) => helper.state is :busy(_))
+}
+
+fn Pool.time_to_next_deadline(self, now: MonotonicTime) -> Duration {
+  var time = forever
+  for _, helper in @helpers {
+    if helper.state is not :idle { time = min(time, helper.deadline - now) }
+  }
+
+  max(time, 0s)
+}
+
+fn Pool.silent_helpers(self, now: MonotonicTime) -> List<Int> {
+  @helpers.filter_map((key, helper) => {
+    if helper.state is not :idle and helper.deadline <= now { some(key) } else { none }
+  })
+}
+
+fn Pool.handle(edit self, take event: Event<Int>, edit survey: Survey) {
+  match take event {
+    :output(key, bytes) => if edit @helpers.get(key) is some(helper) {
+      helper.deadline = Clock.monotonic() + @timeout
+      helper.hear(bytes, edit survey)
+    }
+    :error(_, bytes) => io.print_error("survey: a helper says: {bytes.utf8_lossy().trim()}")
+    :exited(key, _) => @abandon(key, :helper_died, edit survey)
+    :writable(_) => {}
+  }
+}
+
+fn Helper.hear(edit self, take bytes: List<u8>, edit survey: Survey) {
+  while @lines.next_from_buffer(edit bytes, false) {
+    match Message.parse(@lines.line()) {
+      :ready => if @state is :starting { @state = :idle } else { fail OutOfTurn {} }
+      :progress(progress) => {
+        is_over = match edit @state {
+          :busy(assignment) => survey.record(edit assignment, progress)
+          :starting | :idle => fail OutOfTurn {}
+        }
+
+        if is_over { @state = :idle }
+      }
+    }
+  }
+}
+
+fn Pool.abandon(edit self, key: Int, cause: Cause, edit survey: Survey) {
+  helper = @helpers.swap_remove(key) else return
+  @processes.stop(key)
+  match helper.state {
+    :busy(assignment) => _ = survey.abandon(assignment, cause)
+    :idle => {}
+    // The machine is probably short of processes or descriptors, so carry on with fewer.
+    :starting => {
+      @size -= 1
+      io.print_error("survey: a helper didn't start, which leaves {@size}")
+    }
+  }
+}
