@@ -1,10 +1,10 @@
 import cli
 import io
+import ./findings { Findings }
 import ./helper
 import ./pool { Pool }
 import ./report
 import ./survey { Survey }
-import ./totals { Totals }
 
 // Counts what's below FOLDER without hanging on it, and shows where the storage stalls.
 data Options {
@@ -24,10 +24,12 @@ fn run_survey(options: Options) -> u8 {
   var survey = Survey.new(options.retries), pool = Pool.new(options.helpers, options.timeout)
   pool.run(options.folder.path(), edit survey) catch e { return io.report(2, "survey: {e}") }
 
-  var totals = Totals {}
-  for node in survey.nodes { totals.add(node.folder.ledger.totals) }
-  io.write_stdout(report.totals_table(totals)) catch e { return io.report(2, "survey: {e}") }
-  0
+  findings = Findings.of(survey)
+  io.write_stdout(report.write(options.folder.text(), findings)) catch e {
+    return io.report(2, "survey: {e}")
+  }
+
+  if findings.is_complete() { 0 } else { 1 }
 }
 
 fn main() -> u8 {

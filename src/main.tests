@@ -16,7 +16,7 @@ fn with_tree(scene: fn()) {
 test "a healthy tree is counted in full" with scenarios {
   with_tree(() => {
     run = run_command("top --helpers {each(1, 4)}")
-    expect run.stderr == ""
+    expect run.exit_code == 0 and run.stderr == ""
     expect run.stdout == """
       Totals
         files            5
@@ -25,6 +25,8 @@ test "a healthy tree is counted in full" with scenarios {
         others           0
         bytes in files  31  31 B
 
+      Complete: 8 entries counted.
+
       """
   })
 }
@@ -32,6 +34,51 @@ test "a healthy tree is counted in full" with scenarios {
 test "a folder on which the disk hangs costs only what it holds" with scenarios {
   with_tree(() => {
     set_disk_fault(:stalled("top/photos"))
-    expect run_command("top").stdout.contains("17 B")
+    run = run_command("top")
+    expect run.exit_code == 1
+    expect run.stdout == """
+      Trouble spots
+        top
+          photos  opening stalled 3 times; given up
+
+      Unsurveyed
+        top/photos  whatever wasn't listed in this folder
+
+      Totals
+        files            2
+        folders          3
+        links            0
+        others           0
+        bytes in files  17  17 B
+
+      Incomplete: 5 entries counted, 1 part unsurveyed.
+
+      """
+  })
+}
+
+test "the surveyor doesn't hang even if the whole tree does" with scenarios {
+  with_tree(() => {
+    set_disk_fault(:stalled("top"))
+    began = Clock.monotonic()
+    run = run_command("top --timeout 2s --retries 1")
+    expect 4s <= Clock.monotonic() - began < 5s
+    expect run.exit_code == 1 and run.stdout.contains("top  opening stalled 2 times; given up")
+  })
+}
+
+test "a missing folder isn't taken for an empty one" with scenarios {
+  with_tree(() => {
+    run = run_command("nowhere")
+    expect run.exit_code == 1
+    expect run.stdout.contains("nowhere  opening failed (no such file or directory)")
+  })
+}
+
+test "options that are out of range are rejected" with scenarios {
+  with_tree(() => {
+    for option in ["--helpers 0", "--timeout 0s", "--retries=-1"] {
+      expect run_command("top {option}").exit_code == 2
+    }
   })
 }
