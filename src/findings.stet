@@ -1,5 +1,5 @@
 // What a survey found, read off its state. It may have been stopped early.
-import ./folder { Folder }
+import ./folder { Folder, Policy }
 import ./survey { Action, FolderId, Survey }
 import ./totals { Totals }
 import ./tries { Cause, Tries }
@@ -9,7 +9,7 @@ pub data Findings { totals: Totals = Totals {}, spots: List<Spot> = [], gaps: Li
 // A place that gave trouble, whether or not it answered in the end.
 pub data Spot { path: List<Text>, trouble: Trouble, fate: Fate }
 
-pub type Trouble = step(Action, List<Cause>)
+pub type Trouble = step(Action, List<Cause>) | slow_branch(stalled: Int, tried: Int)
 pub type Fate = recovered | given_up | unresolved
 
 // Something that the totals leave out.
@@ -28,7 +28,7 @@ pub fn Findings.of(survey: Survey) -> Findings {
       findings.gaps.push(Gap { ..gap, path: survey.path_of(id) + gap.path })
     }
 
-    for spot in spots_in(node.folder, survey.retries) {
+    for spot in spots_in(node.folder, survey.policy) {
       findings.spots.push(Spot { ..spot, path: survey.path_of(id) + spot.path })
     }
   }
@@ -59,7 +59,8 @@ fn gaps_in(folder: Folder) -> List<Gap> {
 }
 
 // Its paths start at the folder.
-fn spots_in(folder: Folder, retries: Size) -> List<Spot> {
+fn spots_in(folder: Folder, policy: Policy) -> List<Spot> {
+  retries = policy.retries
   var spots = List<Spot>()
   if not folder.opening.causes.is_empty() {
     spots.push(spot_of([], :open, folder.opening, folder.opening.failed_in_a_row == 0, retries))
@@ -69,6 +70,7 @@ fn spots_in(folder: Folder, retries: Size) -> List<Spot> {
     spots.push(spot_of([], :list, folder.listing, folder.ledger.is_fully_listed, retries))
   }
 
+  if slow_branch(folder, policy) is some(spot) { spots.push(spot) }
   for name, tries in folder.suspects {
     if folder.refusals.has(name) { continue }
     spots.push(spot_of([name], :examine, tries, not folder.ledger.waiting.has(name), retries))
@@ -83,6 +85,35 @@ fn spots_in(folder: Folder, retries: Size) -> List<Spot> {
   spots
 }
 
+// A folder is a slow branch, and not just the home of some bad entries, if it's being held back, or
+// if several of its entries stalled and they're most of those that were tried.
+fn slow_branch(folder: Folder, policy: Policy) -> Spot? {
+  waiting = folder.ledger.waiting
+  stalled = folder.suspects.count((_, tries) => tries.causes.has(:stalled))
+  tried = folder.ledger.totals.entries()
+    + folder.refusals.size
+    + waiting.count(name => folder.suspects.has(name))
+  is_held_back = waiting.any(name => folder.holds_back(name, policy.branch_after))
+  if not (is_held_back or (stalled >= 2 and 2 * stalled > tried)) { return none }
+
+  is_given_up = waiting.all(name => {
+    folder.holds_back(name, policy.branch_after)
+      or (folder.suspects.get(name) is some(tries) and tries.are_used_up(policy.retries))
+  })
+
+  Spot {
+    path: [],
+    trouble: :slow_branch(stalled, tried),
+    fate: fate_of(waiting.is_empty(), is_given_up),
+  }
+}
+
+table fate_of(has_recovered: Bool, is_given_up: Bool) -> Fate {
+  true  | _     => :recovered
+  false | true  => :given_up
+  false | false => :unresolved
+}
+
 fn spot_of(
   path: List<Text>,
   action: Action,
@@ -90,13 +121,6 @@ fn spot_of(
   has_recovered: Bool,
   retries: Size,
 ) -> Spot {
-  fate: Fate = if has_recovered {
-    :recovered
-  } else if tries.are_used_up(retries) {
-    :given_up
-  } else {
-    :unresolved
-  }
-
+  fate = fate_of(has_recovered, tries.are_used_up(retries))
   Spot { path, trouble: :step(action, tries.causes), fate }
 }

@@ -6,6 +6,11 @@ import ./tries { Setback, Tries }
 // Enough to make a job worth handing out, and few enough for helpers to share a large folder.
 const names_per_job = 256
 
+// One stalled entry is never enough to call a branch slow.
+pub type BranchLimit = Size where it >= 2
+
+pub data Policy { retries: Size, branch_after: BranchLimit }
+
 pub type Folder {
   pub readonly ledger: Ledger = Ledger.new(),
   pub readonly opening: Tries = Tries.new(),
@@ -14,7 +19,13 @@ pub type Folder {
   pub readonly suspects: Map<Text, Tries> = Map(),
   // The entries that the system answered with an error, and that error.
   pub readonly refusals: Map<Text, Text> = Map(),
+  // How many entries have been tried for the first time since the folder's last answer, and
+  // stalled. Jobs from before that answer don't count, or bad entries that are scattered among
+  // good ones would look like a run whenever their helpers timed out together.
+  stall_run: Size = 0,
+  first_job_after_answer: Int = 0,
 }
+  claim @stall_run <= @suspects.size
 
 pub fn Folder.new() -> Folder { Folder {} }
 
@@ -36,7 +47,9 @@ pub fn Folder.found(edit self, names: [Text]) -> List<Names> {
 pub fn Folder.listed(edit self) { @ledger.end_listing() }
 
 // Returns whether this is the first answer for that name.
-pub fn Folder.examined(edit self, name: Text, answer: Answer) -> Bool {
+pub fn Folder.examined(edit self, name: Text, answer: Answer, next_job: Int) -> Bool {
+  @stall_run = 0
+  @first_job_after_answer = next_job
   match answer {
     :facts(facts) => @ledger.answer(name, facts)
     :refused(reason) => {
@@ -92,8 +105,18 @@ pub fn Folder.failed_to_examine(
   if middle > 0 { pieces.push(copy siblings[..middle]) }
   if middle < siblings.size { pieces.push(copy siblings[middle..]) }
 
+  if setback.job >= @first_job_after_answer and not @suspects.has(suspect) { @stall_run += 1 }
   edit tries = @suspects.get_or_insert(suspect, Tries.new())
   tries.record(setback)
   if not tries.are_used_up(retries) { pieces.push([suspect]) }
   pieces
+}
+
+// Whether the whole folder seems dead, so that this entry should be left untried. The entries that
+// stalled still get their retries, and an answer from any of them lets the rest go ahead.
+pub fn Folder.holds_back(self, name: Text, branch_after: BranchLimit) -> Bool {
+  claim if result { @suspects.size >= branch_after and not @suspects.has(name) }
+  claim if @suspects.size <= 1 { not result }
+
+  @stall_run >= branch_after and not @suspects.has(name)
 }

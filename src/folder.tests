@@ -21,3 +21,35 @@ test "a large folder is shared out" {
   var folder = Folder.new()
   expect folder.found(List.filled_by(600, i => "{i}")).map(piece => piece.size) == [256, 256, 88]
 }
+
+test "a run of stalled entries holds back the untried ones, until any entry answers" {
+  var folder = Folder.new()
+  _ = folder.found(["a", "b", "c"])
+  for job in 0..3 {
+    _ = folder.failed_to_examine("a", [], stall_of(job), retries: 2)
+  }
+
+  expect not folder.holds_back("c", branch_after: 2)
+
+  _ = folder.failed_to_examine("b", ["c"], stall_of(3), retries: 2)
+  expect folder.holds_back("c", branch_after: 2) and not folder.holds_back("b", branch_after: 2)
+
+  _ = folder.examined("b", :refused("I/O error"), next_job: 5)
+  expect not folder.holds_back("c", branch_after: 2)
+}
+
+test "scattered stalls that are noticed together aren't a run" {
+  var folder = Folder.new()
+  _ = folder.found(["good", "a", "b", "c"])
+  _ = folder.examined("good", :refused("I/O error"), next_job: 2)
+  for job, name in ["a", "b"] {
+    _ = folder.failed_to_examine(
+      name,
+      [],
+      Setback { cause: :stalled, job, next_job: 2 },
+      retries: 0,
+    )
+  }
+
+  expect not folder.holds_back("c", branch_after: 2)
+}

@@ -1,6 +1,7 @@
 import cli
 import io
 import ./findings { Findings }
+import ./folder { BranchLimit, Policy }
 import ./helper
 import ./pool { Pool }
 import ./report
@@ -9,10 +10,11 @@ import ./survey { Survey }
 // Counts what's below FOLDER without hanging on it, and shows where the storage stalls.
 data Options {
   folder: cli.File,
-  helpers: HelperCount = 4,  // how many helper processes work at once
-  timeout: Timeout = 10s,    // abandon a helper that's silent for this long
-  retries: Size = 2,         // how often to try a stalled step again
-  as_helper: Bool,           // (internal) take jobs on standard input
+  helpers: HelperCount = 4,        // how many helper processes work at once
+  timeout: Timeout = 10s,          // abandon a helper that's silent for this long
+  retries: Size = 2,               // how often to try a stalled step again
+  branch_after: BranchLimit = 16,  // give up a folder if this many entries in a row never answer
+  as_helper: Bool,                 // (internal) take jobs on standard input
 }
 
 type HelperCount = Size where it >= 1
@@ -21,7 +23,8 @@ type Timeout = Duration where it > 0s, "has to be more than 0s"
 Options is cli.Cli { folder as "FOLDER" }
 
 fn run_survey(options: Options) -> u8 {
-  var survey = Survey.new(options.retries), pool = Pool.new(options.helpers, options.timeout)
+  var survey = Survey.new(Policy { retries: options.retries, branch_after: options.branch_after })
+  var pool = Pool.new(options.helpers, options.timeout)
   pool.run(options.folder.path(), edit survey) catch e { return io.report(2, "survey: {e}") }
 
   findings = Findings.of(survey)

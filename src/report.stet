@@ -48,6 +48,7 @@ fn shared_depth(a: [Text], b: [Text]) -> Int {
 fn describe_trouble(trouble: Trouble) -> Text {
   match trouble {
     :step(action, causes) => "{describe_action(action)} {describe_causes(causes)}"
+    :slow_branch(stalled, tried) => "slow branch: of {tried} entries tried, {stalled} stalled"
   }
 }
 

@@ -1,6 +1,6 @@
 // The state of a whole survey: it hands out jobs, takes in their progress, and works out which step
 // is to blame when one is abandoned. It knows nothing of processes or of time.
-import ./folder { Folder }
+import ./folder { Folder, Policy }
 import ./protocol { Answer, Job, Progress, Work }
 import ./tries { Cause, Setback }
 
@@ -12,7 +12,7 @@ pub data Node { parent: FolderId?, name: Text, folder: Folder = Folder.new() }
 data Piece { place: FolderId, work: Work }
 
 pub type Survey {
-  pub readonly retries: Size,
+  pub readonly policy: Policy,
   pub readonly nodes: List<Node> = [],
   // A stack, so that the survey goes depth first and few names are waiting at once.
   fresh: List<Piece> = [],
@@ -41,8 +41,8 @@ pub data Step { action: Action, path: List<Text> }
 // A helper reported something that isn't the next step of its job.
 pub data OutOfTurn {}
 
-pub fn Survey.new(retries: Size) -> Survey {
-  var survey = Survey { retries }
+pub fn Survey.new(policy: Policy) -> Survey {
+  var survey = Survey { policy }
   survey.add_folder(none, "")
   survey
 }
@@ -70,7 +70,7 @@ pub fn Survey.path_of(self, place: FolderId) -> List<Text> {
 pub fn Survey.assign(edit self) -> Assignment? {
   while (@fresh.pop() else @leftovers.pop_front()) is some(piece) {
     route = @route_to(piece.place)
-    if @obstacle(route) is some(given_up) {
+    if @obstacle(piece, route) is some(given_up) {
       @held.get_or_insert(given_up, []).push(piece)
       continue
     }
@@ -83,8 +83,16 @@ pub fn Survey.assign(edit self) -> Assignment? {
   none
 }
 
-fn Survey.obstacle(self, route: [FolderId]) -> FolderId? {
-  route.first_where(id => @nodes[id].folder.opening.are_used_up(@retries))
+// The folder that keeps this piece from being handed out: its own, if that seems dead, or one on
+// the way that won't open. A suspect is always alone in its piece, so the first name speaks for
+// all.
+fn Survey.obstacle(self, piece: Piece, route: [FolderId]) -> FolderId? {
+  if piece.work is :examine(names)
+      and @nodes[piece.place].folder.holds_back(names[0], @policy.branch_after) {
+    return piece.place
+  }
+
+  route.first_where(id => @nodes[id].folder.opening.are_used_up(@policy.retries))
 }
 
 fn Survey.release_held(edit self, place: FolderId) {
@@ -124,7 +132,8 @@ pub fn Survey.record(edit self, edit assignment: Assignment, progress: Progress)
 }
 
 fn Survey.record_answer(edit self, place: FolderId, name: Text, answer: Answer) {
-  is_first = @nodes[place].folder.examined(name, answer)
+  is_first = @nodes[place].folder.examined(name, answer, @next_job)
+  @release_held(place)
   if is_first and answer is :facts(facts) and facts.kind == :folder { @add_folder(place, name) }
 }
 
@@ -140,12 +149,12 @@ pub fn Survey.abandon(edit self, assignment: Assignment, cause: Cause) -> Step {
       at_fault.failed_to_open(setback)
       @leftovers.push_back(Piece { place: assignment.destination(), work: assignment.job.work })
     }
-    :list => if at_fault.failed_to_list(setback, @retries) {
+    :list => if at_fault.failed_to_list(setback, @policy.retries) {
       @leftovers.push_back(Piece { place, work: :list })
     }
     :examine => {
       names = assignment.unanswered()
-      pieces = at_fault.failed_to_examine(names[0], names[1..], setback, @retries)
+      pieces = at_fault.failed_to_examine(names[0], names[1..], setback, @policy.retries)
       for piece in pieces { @leftovers.push_back(Piece { place, work: :examine(piece) }) }
       path.push(names[0])
     }

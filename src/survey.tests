@@ -11,7 +11,7 @@ fn Survey.play(edit self, reports: [Progress]) -> Assignment {
 }
 
 test "a stall is blamed on the step after the last report" {
-  var survey = Survey.new(2)
+  var survey = Survey.new(Policy { retries: 2, branch_after: 16 })
   expect survey.abandon(survey.play([]), :stalled) == Step { action: :open, path: [] }
 
   listing = survey.play([:opened, :found(["a", "b", "c"])])
@@ -25,7 +25,7 @@ test "a stall is blamed on the step after the last report" {
 }
 
 test "work below a given-up folder resumes if another helper gets in after all" {
-  var survey = Survey.new(0)
+  var survey = Survey.new(Policy { retries: 0, branch_after: 16 })
   _ = survey.play([:opened, :found(["a", "b"]), :listed])
   _ = survey.play([:opened, a_folder, a_folder])
   stuck = survey.play([])
@@ -38,6 +38,6 @@ test "work below a given-up folder resumes if another helper gets in after all" 
 }
 
 test "a report that's out of turn is rejected" {
-  var survey = Survey.new(2)
+  var survey = Survey.new(Policy { retries: 2, branch_after: 16 })
   expect survey.play([:opened, a_file]) fails OutOfTurn {}
 }
