@@ -2,8 +2,9 @@
 import file_details
 import io
 import system
+import tasks
 import unix
-import ./protocol { Answer, Job, Message, Progress }
+import ./protocol { Answer, Job, Message, Progress, StallPoint }
 import ./totals { ByteCount, Facts, Kind }
 
 // The system's reason for failing a call.
@@ -22,8 +23,11 @@ fn perform(top: Path, job: Job, report: fn(Progress) fails io.Error) {
   {
     folder = descend(top, job, report)
     match job.work {
-      :list => list(folder, report)
-      :examine(names) => for name in names { report(:examined(examine(folder, name))) }
+      :list => list(folder, job, report)
+      :examine(names) => for name in names {
+        rehearse(job, :entry(name))
+        report(:examined(examine(folder, name)))
+      }
     }
   } catch Refusal(refusal) {
     report(:failed(refusal.reason))
@@ -32,9 +36,11 @@ fn perform(top: Path, job: Job, report: fn(Progress) fails io.Error) {
 
 // Opens one name at a time, which follows no link, works at any depth and shows which folder hangs.
 fn descend(top: Path, job: Job, report: fn(Progress) fails io.Error) -> io.Folder {
+  rehearse(job, :opening(0))
   var folder = ask(() => io.Folder.open_to_read(top))
   report(:opened)
-  for name in job.folder {
+  for index, name in job.folder {
+    rehearse(job, :opening(index + 1))
     folder = ask(() => folder.subfolder(name))
     report(:opened)
   }
@@ -43,13 +49,15 @@ fn descend(top: Path, job: Job, report: fn(Progress) fails io.Error) -> io.Folde
 }
 
 // Reads only names, a batch at a time, so those that come before a bad block aren't lost.
-fn list(folder: io.Folder, report: fn(Progress) fails io.Error) {
+fn list(folder: io.Folder, job: Job, report: fn(Progress) fails io.Error) {
   var names = next_names(folder, from_start: true)
   while not names.is_empty() {
     report(:found(names))
+    rehearse(job, :listing)
     names = next_names(folder, from_start: false)
   }
 
+  rehearse(job, :listing)  // An empty folder has no first batch.
   report(:listed)
 }
 
@@ -69,6 +77,11 @@ fn examine(folder: io.Folder, name: Str) -> Answer {
 
   bytes = ByteCount.of(metadata.size) else return :refused("its size is negative")
   :facts(Facts { kind: kind_of(metadata.kind), bytes })
+}
+
+// Falls silent if this is where the job says to. The surveyor has to notice that for itself.
+fn rehearse(job: Job, point: StallPoint) {
+  if job.stall_at == point { _ = tasks.sleep(forever) }
 }
 
 table kind_of(kind: system.FileKind) -> Kind {

@@ -4,6 +4,7 @@ import ./findings { Findings }
 import ./folder { BranchLimit, Policy }
 import ./helper
 import ./pool { Pool }
+import ./rehearsal { Rehearsal, Rule }
 import ./report
 import ./survey { Survey }
 
@@ -14,23 +15,27 @@ data Options {
   timeout: Timeout = 10s,          // abandon a helper that's silent for this long
   retries: Size = 2,               // how often to try a stalled step again
   branch_after: BranchLimit = 16,  // give up a folder if this many entries in a row never answer
+  stall: List<Rule>,               // rehearse: (entry|opening|listing|branch)[:TIMES]=PATH
   as_helper: Bool,                 // (internal) take jobs on standard input
 }
 
 type HelperCount = Size where it >= 1
 type Timeout = Duration where it > 0s, "has to be more than 0s"
 
-Options is cli.Cli { folder as "FOLDER" }
+Options is cli.Cli { folder as "FOLDER", stall as "--stall RULE" }
 
 fn run_survey(options: Options) -> u8 {
   var survey = Survey.new(Policy { retries: options.retries, branch_after: options.branch_after })
-  var pool = Pool.new(options.helpers, options.timeout)
+  var pool = Pool.new(options.helpers, options.timeout, Rehearsal.new(options.stall))
   pool.run(options.folder.path(), edit survey) catch e { return io.report(2, "survey: {e}") }
 
-  findings = Findings.of(survey)
-  io.write_stdout(report.write(options.folder.text(), findings)) catch e {
-    return io.report(2, "survey: {e}")
+  for rule in pool.rehearsal.unused_rules() {
+    io.print_error("survey: --stall {rule} matched nothing")
   }
+
+  findings = Findings.of(survey)
+  text = report.write(options.folder.text(), findings, is_rehearsal: not options.stall.is_empty())
+  io.write_stdout(text) catch e { return io.report(2, "survey: {e}") }
 
   if findings.is_complete() { 0 } else { 1 }
 }

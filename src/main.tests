@@ -82,3 +82,39 @@ test "options that are out of range are rejected" with scenarios {
     }
   })
 }
+
+test "a stalled entry costs only itself, wherever it's listed" with scenarios {
+  with_tree(() => {
+    (name, bytes_left) = each(("a", 29), ("b", 27), ("c", 23))
+    run = run_command("top --stall entry=photos/{name} --retries {each(0, 2)} --branch-after 2")
+    expect run.exit_code == 1
+    expect run.stdout.contains(
+      "Unsurveyed\n  top/photos/{name}  this entry, and anything below it\n\n"
+    )
+    expect run.stdout.contains("{bytes_left} B\n\nThis was a rehearsal")
+  })
+}
+
+test "a stall that passes in time for the last retry costs nothing" with scenarios {
+  with_tree(() => {
+    kind = each("entry", "opening", "listing")
+    run = run_command("top --stall {kind}:2=photos")
+    expect run.exit_code == 0 and run.stdout.contains("photos  {kind} stalled 2 times; recovered")
+    expect run.stdout.contains("31 B") and run.stdout.ends_with("Complete: 8 entries counted.\n")
+  })
+}
+
+test "a slow branch is given up, and named" with scenarios {
+  with_tree(() => {
+    run = run_command("top --stall branch=photos --branch-after 2 --helpers 1")
+    expect run.stdout.contains("photos  slow branch: of 2 entries tried, 2 stalled; given up")
+    expect run.stdout.contains("top/photos    1 listed entry, never tried")
+  })
+}
+
+test "a rule that matches nothing is pointed out" with scenarios {
+  with_tree(() => {
+    expect run_command("top --stall entry=fotos").stderr
+      == "survey: --stall entry=fotos matched nothing\n"
+  })
+}

@@ -5,7 +5,8 @@ import io
 import streams { LineReader }
 import system
 import tasks
-import ./protocol { Message }
+import ./protocol { Job, Message }
+import ./rehearsal { Rehearsal }
 import ./survey { Assignment, OutOfTurn, Survey }
 import ./tries { Cause }
 
@@ -26,6 +27,7 @@ type Helper {
 pub type Pool {
   size: Size,
   timeout: Duration,
+  pub readonly rehearsal: Rehearsal,
   processes: Children<Int> = Children<Int>.new(system.no_limit),
   // An abandoned helper leaves this at once, and whatever its process then says is ignored.
   helpers: Map<Int, Helper> = Map(),
@@ -34,7 +36,9 @@ pub type Pool {
 
 pub data NoHelpers {}
 
-pub fn Pool.new(size: Size, timeout: Duration) -> Pool { Pool { size, timeout } }
+pub fn Pool.new(size: Size, timeout: Duration, take rehearsal: Rehearsal) -> Pool {
+  Pool { size, timeout, rehearsal }
+}
 
 // Works until the survey is over.
 pub fn Pool.run(edit self, top: Path, edit survey: Survey) {
@@ -79,9 +83,10 @@ fn Pool.hand_out_jobs(edit self, edit survey: Survey) {
   for key, edit helper in @helpers {
     if helper.state is not :idle { continue }
     assignment = survey.assign() else return
+    job = Job { ..assignment.job, stall_at: @rehearsal.next_stall(assignment.job) }
 
     // This is only refused by a helper that has died, and its exit then gives the job back.
-    _ = @processes.send(key, assignment.job.line())
+    _ = @processes.send(key, job.line())
     helper.state = :busy(assignment)
     helper.deadline = Clock.monotonic() + @timeout
   }

@@ -9,7 +9,10 @@ pub type Names = List<Text> where it.size > 0
 pub type Work = list | examine(Names)
 
 // `folder` is the names that lead down from the top of the tree.
-pub data Job { folder: List<Text>, work: Work }
+pub data Job { folder: List<Text>, work: Work, stall_at: StallPoint? = none }
+
+// Where a helper is told to stall in a rehearsal. A listing stalls after its first batch.
+pub type StallPoint = opening(depth: Int) | listing | entry(name: Text)
 
 // A helper reports each step before it begins the next, so its last report says where it stalled.
 pub type Progress =

@@ -9,11 +9,15 @@ import ./tries { Cause }
 
 // `top` is the surveyed folder, as the operator named it. The totals and the verdict come last,
 // where a long map can't scroll them away.
-pub fn write(top: Str, findings: Findings) -> Text {
+pub fn write(top: Str, findings: Findings, is_rehearsal: Bool) -> Text {
   var sections = List<Text>()
   if not findings.spots.is_empty() { sections.push(trouble_map(top, findings.spots)) }
   if not findings.gaps.is_empty() { sections.push(gap_list(top, findings.gaps)) }
   sections.push(totals_table(findings.totals))
+  if is_rehearsal {
+    sections.push("This was a rehearsal, with helpers told to stall.\n")
+  }
+
   sections.push(verdict(findings))
   sections.join("\n")
 }
