@@ -1,5 +1,8 @@
 import cli
+import exec
 import io
+import sockets
+import tasks
 import ./findings { Findings }
 import ./folder { BranchLimit, Policy }
 import ./helper
@@ -24,26 +27,53 @@ type Timeout = Duration where it > 0s, "has to be more than 0s"
 
 Options is cli.Cli { folder as "FOLDER", stall as "--stall RULE" }
 
-fn run_survey(options: Options) -> u8 {
+table Outcome | exit_code: u8 {
+  complete    | 0
+  incomplete  | 1
+  broke_down  | 2
+}
+
+// How long a survey that's been told to stop may take over its report.
+const time_to_report = 1m
+
+fn say(message: Str) { io.print_error("survey: {message}") }
+
+// Reports what it has found, even if it's stopped early.
+fn run_survey(options: Options) -> Outcome {
+  // Only helpers touch the tree. Starting one uses just this program's own file.
+  claim never uses files except [exec.start]
+
+  top = options.folder.text()
   var survey = Survey.new(Policy { retries: options.retries, branch_after: options.branch_after })
   var pool = Pool.new(options.helpers, options.timeout, Rehearsal.new(options.stall))
-  pool.run(options.folder.path(), edit survey) catch e { return io.report(2, "survey: {e}") }
-
-  for rule in pool.rehearsal.unused_rules() {
-    io.print_error("survey: --stall {rule} matched nothing")
-  }
+  pool.run(options.folder.path(), edit survey, notice => say(report.describe_notice(top, notice)))
+  for rule in pool.rehearsal.unused_rules() { say("--stall {rule} matched nothing") }
 
   findings = Findings.of(survey)
-  text = report.write(options.folder.text(), findings, is_rehearsal: not options.stall.is_empty())
-  io.write_stdout(text) catch e { return io.report(2, "survey: {e}") }
-
-  if findings.is_complete() { 0 } else { 1 }
+  text = report.write(top, findings, is_rehearsal: not options.stall.is_empty())
+  tasks.uncanceled(forever, () => io.write_stdout(text))
+  if findings.is_complete() { return :complete }
+  if pool.can_start_helpers() { :incomplete } else { :broke_down }
 }
 
 fn main() -> u8 {
   options = cli.read<Options>("survey") catch e { return cli.report(e) }
-  if not options.as_helper { return run_survey(options) }
+  if options.as_helper {
+    helper.serve(options.folder.path()) catch e {
+      return io.report(Outcome.broke_down.exit_code, "{e}")
+    }
 
-  helper.serve(options.folder.path()) catch e { return io.report(2, "{e}") }
-  0
+    return 0
+  }
+
+  (outcome, received) = sockets.until_signal(
+    [:int, :term],
+    time_to_report,
+    () => run_survey(options),
+  ) catch e {
+    return io.report(Outcome.broke_down.exit_code, "survey: {e}")
+  }
+
+  if received is some(signal) { Signals.exit_with_signal(signal) }
+  outcome.exit_code
 }

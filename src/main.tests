@@ -1,5 +1,6 @@
 // These run the real surveyor and its real helpers on a simulated machine.
-import server/scenarios { run_command, set_disk_fault }
+import tasks
+import server/scenarios { run_command, set_disk_fault, start_command }
 
 fn with_tree(scene: fn()) {
   files: [(Str, [u8])] = [
@@ -36,6 +37,7 @@ test "a folder on which the disk hangs costs only what it holds" with scenarios 
     set_disk_fault(:stalled("top/photos"))
     run = run_command("top")
     expect run.exit_code == 1
+    expect run.stderr == "survey: top/photos: opening stalled\n".repeat(3)
     expect run.stdout == """
       Trouble spots
         top
@@ -116,5 +118,16 @@ test "a rule that matches nothing is pointed out" with scenarios {
   with_tree(() => {
     expect run_command("top --stall entry=fotos").stderr
       == "survey: --stall entry=fotos matched nothing\n"
+  })
+}
+
+test "Ctrl-C reports what has been found so far" with scenarios {
+  with_tree(() => {
+    process = start_command("top --stall entry=photos")
+    _ = tasks.sleep(15s)
+    process.signal(:int)
+    expect process.wait_for_exit(1s) == 130
+    expect process.stdout().contains("photos  entry stalled; unresolved")
+    expect process.stdout().ends_with("Incomplete: 4 entries counted, 1 part unsurveyed.\n")
   })
 }

@@ -1,13 +1,12 @@
 // Runs the helper processes: keeps them supplied with jobs, and replaces any that falls silent.
 import children { Children, Event }
 import exec
-import io
 import streams { LineReader }
 import system
 import tasks
 import ./protocol { Job, Message }
 import ./rehearsal { Rehearsal }
-import ./survey { Assignment, OutOfTurn, Survey }
+import ./survey { Assignment, OutOfTurn, Step, Survey }
 import ./tries { Cause }
 
 // A helper that's slow to start says nothing about the tree, so it isn't held to a short timeout.
@@ -32,18 +31,24 @@ pub type Pool {
   // An abandoned helper leaves this at once, and whatever its process then says is ignored.
   helpers: Map<Int, Helper> = Map(),
   next_key: Int = 0,
+  notices: Deque<Notice> = Deque(),
 }
 
-pub data NoHelpers {}
+// What the operator is told while the survey runs.
+pub type Notice =
+  | abandoned(Step, Cause)
+  | did_not_start(exec.ExitStatus, helpers_left: Size)
+  | helper_error(Text)
 
 pub fn Pool.new(size: Size, timeout: Duration, take rehearsal: Rehearsal) -> Pool {
   Pool { size, timeout, rehearsal }
 }
 
-// Works until the survey is over.
-pub fn Pool.run(edit self, top: Path, edit survey: Survey) {
-  while not tasks.is_canceled() {
-    if @size == 0 { fail NoHelpers {} }
+pub fn Pool.can_start_helpers(self) -> Bool { @size > 0 }
+
+// Works until the survey is over, the task is canceled or no helper will start.
+pub fn Pool.run(edit self, top: Path, edit survey: Survey, notify: fn(Notice)) {
+  while @can_start_helpers() and not tasks.is_canceled() {
     while @helpers.size < @size { @start_helper(top) }
     @hand_out_jobs(edit survey)
     if @is_out_of_work() { return }
@@ -53,7 +58,8 @@ pub fn Pool.run(edit self, top: Path, edit survey: Survey) {
     now = Clock.monotonic()
     tasks.limit_waits(@time_to_next_deadline(now), () => @processes.wait())
     while @processes.next() is some(event) { @handle(event, edit survey) }
-    for key in @silent_helpers(now) { @abandon(key, :stalled, edit survey) }
+    for key in @silent_helpers(now) { @abandon(key, :timed_out, edit survey) }
+    while @notices.pop_front() is some(notice) { notify(notice) }
   }
 }
 
@@ -119,8 +125,8 @@ fn Pool.handle(edit self, take event: Event<Int>, edit survey: Survey) {
       helper.deadline = Clock.monotonic() + @timeout
       helper.hear(bytes, edit survey)
     }
-    :error(_, bytes) => io.print_error("survey: a helper says: {bytes.utf8_lossy().trim()}")
-    :exited(key, _) => @abandon(key, :helper_died, edit survey)
+    :error(_, bytes) => @notices.push_back(:helper_error(bytes.utf8_lossy()))
+    :exited(key, run) => @abandon(key, run.status, edit survey)
     :writable(_) => {}
   }
 }
@@ -141,16 +147,19 @@ fn Helper.hear(edit self, take bytes: List<u8>, edit survey: Survey) {
   }
 }
 
-fn Pool.abandon(edit self, key: Int, cause: Cause, edit survey: Survey) {
+fn Pool.abandon(edit self, key: Int, ending: exec.ExitStatus, edit survey: Survey) {
   helper = @helpers.swap_remove(key) else return
   @processes.stop(key)
   match helper.state {
-    :busy(assignment) => _ = survey.abandon(assignment, cause)
+    :busy(assignment) => {
+      cause: Cause = if ending is :timed_out { :stalled } else { :helper_died }
+      @notices.push_back(:abandoned(survey.abandon(assignment, cause), cause))
+    }
     :idle => {}
     // The machine is probably short of processes or descriptors, so carry on with fewer.
     :starting => {
       @size -= 1
-      io.print_error("survey: a helper didn't start, which leaves {@size}")
+      @notices.push_back(:did_not_start(ending, @size))
     }
   }
 }

@@ -1,8 +1,10 @@
 // Writes a survey's findings for the operator.
+import exec
 import printf
 import system
 import unicode
 import ./findings { Fate, Findings, Gap, Missing, Spot, Trouble }
+import ./pool { Notice }
 import ./survey { Action }
 import ./totals { Totals }
 import ./tries { Cause }
@@ -20,6 +22,20 @@ pub fn write(top: Str, findings: Findings, is_rehearsal: Bool) -> Text {
 
   sections.push(verdict(findings))
   sections.join("\n")
+}
+
+pub fn describe_notice(top: Str, notice: Notice) -> Text {
+  match notice {
+    :abandoned(step, cause) =>
+      "{full_path(top, step.path)}: {describe_action(step.action)} {describe_cause(cause)}"
+    :did_not_start(ending, left) =>
+      "a helper didn't start ({describe_ending(ending)}), which leaves {left}"
+    :helper_error(message) => "a helper says: {message.trim()}"
+  }
+}
+
+fn describe_ending(ending: exec.ExitStatus) -> Text {
+  if ending is :failed(reason) { "{reason}" } else { "{ending}" }
 }
 
 // Draws just the part of the tree that leads to the spots, which are sorted by path.
