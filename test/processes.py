@@ -1,0 +1,112 @@
+#!/usr/bin/env python3
+"""Mistreats the built program's real processes."""
+import ctypes
+import os
+import resource
+import signal
+import subprocess
+import time
+from pathlib import Path
+
+PTRACE_SEIZE = 0x4206
+
+
+def start(*options, **settings):
+    command = [os.environ["PROGRAM"], "top", *options]
+    return subprocess.Popen(command, stdout=subprocess.PIPE, stderr=subprocess.STDOUT, text=True, **settings)
+
+
+def finish(surveyor, exit_code, *phrases):
+    output = surveyor.communicate(timeout=30)[0]
+    assert surveyor.returncode == exit_code, (surveyor.returncode, output)
+    assert all(phrase in output for phrase in phrases), output
+
+
+def wait_for(condition):
+    deadline = time.monotonic() + 30
+    while not (result := condition()):
+        assert time.monotonic() < deadline
+        time.sleep(0.01)
+    return result
+
+
+def status(pid):
+    """Returns a process's state and its parent, or None if it's gone."""
+    try:
+        state, parent = Path(f"/proc/{pid}/stat").read_bytes().rsplit(b")", 1)[1].split()[:2]
+    except OSError:
+        return None
+    return state.decode(), int(parent)
+
+
+def helpers_of(surveyor):
+    pids = [int(name) for name in os.listdir("/proc") if name.isdigit()]
+    return [pid for pid in pids if (found := status(pid)) and found[1] == surveyor.pid]
+
+
+def is_in_subfolder(pid):
+    try:
+        return any(os.readlink(fd).endswith("top/sub") for fd in Path(f"/proc/{pid}/fd").iterdir())
+    except OSError:
+        return False
+
+
+def stalled_helper(surveyor):
+    return wait_for(lambda: next(filter(is_in_subfolder, helpers_of(surveyor)), None))
+
+
+def is_dead(pid):
+    return (status(pid) or "Z")[0] == "Z"
+
+
+def a_killed_helper_is_replaced_at_once():
+    surveyor = start("--timeout=1h", "--stall=listing:1=sub")
+    os.kill(stalled_helper(surveyor), signal.SIGKILL)
+    finish(surveyor, 0, "lost its helper; recovered", "Complete: 21 entries")
+
+
+def no_helper_outlives_the_surveyor():
+    for ending, phrases in [(signal.SIGTERM, ["Incomplete"]), (signal.SIGKILL, [])]:
+        surveyor = start("--timeout=1h", "--stall=listing=sub")
+        helper = stalled_helper(surveyor)
+        surveyor.send_signal(ending)
+        finish(surveyor, -ending, *phrases)
+        wait_for(lambda: is_dead(helper))
+
+
+def with_descriptors(count):
+    return lambda: resource.setrlimit(resource.RLIMIT_NOFILE, (count, count))
+
+
+def abandoned_helpers_leak_no_descriptors():
+    surveyor = start("--timeout=100ms", "--retries=50", "--stall=branch:5=sub", preexec_fn=with_descriptors(128))
+    finish(surveyor, 0, "slow branch", "Complete: 21 entries")
+
+
+def a_survey_makes_do_with_the_helpers_that_start():
+    surveyor = start("--helpers=100", preexec_fn=with_descriptors(128))
+    finish(surveyor, 0, "a helper didn't start", "Complete: 21 entries")
+
+
+def a_helper_that_never_ends_is_not_waited_for():
+    # A parent doesn't see a traced process end until the tracer has collected it. To the surveyor,
+    # that's just like one that's stuck in the kernel.
+    surveyor = start("--timeout=3s", "--helpers=1", "--stall=listing:1=sub", "--stall=entry:1=sub/7")
+    helper = stalled_helper(surveyor)
+    is_traced = ctypes.CDLL(None).ptrace(PTRACE_SEIZE, helper, None, None) == 0
+    finish(surveyor, 0, "Complete: 21 entries")
+    if is_traced:
+        assert os.waitpid(helper, 0)[1] == signal.SIGKILL
+    else:
+        Path(os.environ["SKIP_FILE"]).write_text("the last case needs ptrace")
+
+
+os.makedirs("top/sub")
+for number in range(20):
+    Path(f"top/sub/{number}").touch()
+
+a_killed_helper_is_replaced_at_once()
+no_helper_outlives_the_surveyor()
+abandoned_helpers_leak_no_descriptors()
+a_survey_makes_do_with_the_helpers_that_start()
+a_helper_that_never_ends_is_not_waited_for()
