@@ -17,11 +17,7 @@ const disposal = exec.StopOptions { signal: :kill, grace: 0s, after_kill: 1s }
 
 type State = starting | idle | busy(Assignment)
 
-type Helper {
-  state: State,
-  deadline: MonotonicTime,  // for its next report, unless it's idle
-  lines: LineReader,
-}
+type Helper { state: State, silent_for: Duration = 0s, lines: LineReader }
 
 pub type Pool {
   size: Size,
@@ -53,12 +49,9 @@ pub fn Pool.run(edit self, top: Path, edit survey: Survey, notify: fn(Notice)) {
     @hand_out_jobs(edit survey)
     if @is_out_of_work() { return }
 
-    // Silence is judged as of before the pipes are read. So if it's this process that was held up,
-    // as by Ctrl-Z, the reports that are waiting there still count.
-    now = Clock.monotonic()
-    tasks.limit_waits(@time_to_next_deadline(now), () => @processes.wait())
+    @listen()
     while @processes.next() is some(event) { @handle(event, edit survey) }
-    for key in @silent_helpers(now) { @abandon(key, :timed_out, edit survey) }
+    for key in @silent_helpers() { @abandon(key, :timed_out, edit survey) }
     while @notices.pop_front() is some(notice) { notify(notice) }
   }
 }
@@ -76,11 +69,7 @@ fn Pool.start_helper(edit self, top: Path) {
 
   started = exec.start("/proc/self/exe --as-helper -- {exec.any_argument(top)}", options)
   _ = @processes.add(@next_key, started, stop: disposal)
-  @helpers[@next_key] = Helper {
-    state: :starting,
-    deadline: Clock.monotonic() + max(@timeout, least_time_to_start),
-    lines: LineReader.new(system.no_limit),
-  }
+  @helpers[@next_key] = Helper { state: :starting, lines: LineReader.new(system.no_limit) }
 
   @next_key += 1
 }
@@ -94,7 +83,7 @@ fn Pool.hand_out_jobs(edit self, edit survey: Survey) {
     // This is only refused by a helper that has died, and its exit then gives the job back.
     _ = @processes.send(key, job.line())
     helper.state = :busy(assignment)
-    helper.deadline = Clock.monotonic() + @timeout
+    helper.silent_for = 0s
   }
 }
 
@@ -104,25 +93,32 @@ fn Pool.is_out_of_work(self) -> Bool {
     and not @helpers.any((_, helper) => helper.state is :busy(_))
 }
 
-fn Pool.time_to_next_deadline(self, now: MonotonicTime) -> Duration {
-  var time = forever
-  for _, helper in @helpers {
-    if helper.state is not :idle { time = min(time, helper.deadline - now) }
-  }
-
-  max(time, 0s)
+// Waits for news, for at most a slice of the timeout. No more than that slice counts as silence, so
+// the helpers aren't blamed if it's this process that was held up, as by Ctrl-Z.
+fn Pool.listen(edit self) {
+  slice = max(@timeout / 10, 1ms)
+  began = Clock.monotonic()
+  tasks.limit_waits(slice, () => @processes.wait())
+  listened = min(Clock.monotonic() - began, slice)
+  for _, edit helper in @helpers { helper.silent_for += listened }
 }
 
-fn Pool.silent_helpers(self, now: MonotonicTime) -> List<Int> {
-  @helpers.filter_map((key, helper) => {
-    if helper.state is not :idle and helper.deadline <= now { some(key) } else { none }
-  })
+fn Pool.silent_helpers(self) -> List<Int> {
+  @helpers.filter_map((key, helper) => if helper.is_overdue(@timeout) { some(key) } else { none })
+}
+
+fn Helper.is_overdue(self, timeout: Duration) -> Bool {
+  match @state {
+    :starting => @silent_for >= max(timeout, least_time_to_start)
+    :idle => false
+    :busy(_) => @silent_for >= timeout
+  }
 }
 
 fn Pool.handle(edit self, take event: Event<Int>, edit survey: Survey) {
   match take event {
     :output(key, bytes) => if edit @helpers.get(key) is some(helper) {
-      helper.deadline = Clock.monotonic() + @timeout
+      helper.silent_for = 0s
       helper.hear(bytes, edit survey)
     }
     :error(_, bytes) => @notices.push_back(:helper_error(bytes.utf8_lossy()))

@@ -20,6 +20,7 @@ def finish(surveyor, exit_code, *phrases):
     output = surveyor.communicate(timeout=30)[0]
     assert surveyor.returncode == exit_code, (surveyor.returncode, output)
     assert all(phrase in output for phrase in phrases), output
+    return output
 
 
 def wait_for(condition):
@@ -74,6 +75,18 @@ def no_helper_outlives_the_surveyor():
         wait_for(lambda: is_dead(helper))
 
 
+def suspending_the_surveyor_is_not_blamed_on_the_tree():
+    for number in range(5000):
+        os.makedirs(f"busy/top/{number}/sub")
+    surveyor = start("--timeout=1s", "--retries=0", cwd="busy")
+    for _ in range(8):
+        time.sleep(0.02)
+        surveyor.send_signal(signal.SIGSTOP)
+        time.sleep(1.1)
+        surveyor.send_signal(signal.SIGCONT)
+    assert "stalled" not in finish(surveyor, 0, "Complete: 10,000 entries")
+
+
 def with_descriptors(count):
     return lambda: resource.setrlimit(resource.RLIMIT_NOFILE, (count, count))
 
@@ -107,6 +120,7 @@ for number in range(20):
 
 a_killed_helper_is_replaced_at_once()
 no_helper_outlives_the_surveyor()
+suspending_the_surveyor_is_not_blamed_on_the_tree()
 abandoned_helpers_leak_no_descriptors()
 a_survey_makes_do_with_the_helpers_that_start()
 a_helper_that_never_ends_is_not_waited_for()
