@@ -19,18 +19,25 @@ pub fn serve(top: Path) {
 // Nothing is buffered, or a stall would be blamed on an earlier step.
 fn send(message: Message) { io.write_stdout(message.line()) }
 
+// The last report is made once the folder is closed, so that a close that hangs isn't blamed on
+// the next job.
 fn perform(top: Path, job: Job, report: fn(Progress) fails io.Error) {
-  {
-    folder = descend(top, job, report)
-    match job.work {
-      :list => list(folder, job, report)
-      :examine(names) => for name in names {
-        rehearse(job, :entry(name))
-        report(:examined(examine(folder, name)))
-      }
+  last = work(top, job, report) catch Refusal(refusal) { :failed(refusal.reason) }
+  report(last)
+}
+
+// Makes all of the job's reports but the last, which it returns.
+fn work(top: Path, job: Job, report: fn(Progress) fails io.Error) -> Progress {
+  folder = descend(top, job, report)
+  match job.work {
+    :list => {
+      list(folder, job, report)
+      :listed
     }
-  } catch Refusal(refusal) {
-    report(:failed(refusal.reason))
+    :examine(names) => {
+      for name in names[..names.size - 1] { report(:examined(examine(folder, job, name))) }
+      :examined(examine(folder, job, names[names.size - 1]))
+    }
   }
 }
 
@@ -58,7 +65,6 @@ fn list(folder: io.Folder, job: Job, report: fn(Progress) fails io.Error) {
   }
 
   rehearse(job, :listing)  // An empty folder has no first batch.
-  report(:listed)
 }
 
 fn next_names(folder: io.Folder, from_start: Bool) -> List<Text> {
@@ -68,7 +74,8 @@ fn next_names(folder: io.Folder, from_start: Bool) -> List<Text> {
   })
 }
 
-fn examine(folder: io.Folder, name: Str) -> Answer {
+fn examine(folder: io.Folder, job: Job, name: Str) -> Answer {
+  rehearse(job, :entry(name))
   metadata = ask(
     () => file_details.metadata_in(folder, name) else fail folder.error(name, :missing)
   ) catch refusal {
