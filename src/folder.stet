@@ -7,7 +7,7 @@ import ./tries { Setback, Tries }
 const names_per_job = 256
 
 // One stalled entry is never enough to call a branch slow.
-pub type BranchLimit = Size where it >= 2
+pub type BranchLimit = Int where it >= 2
 
 pub data Policy { retries: Size, branch_after: BranchLimit }
 

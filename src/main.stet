@@ -22,7 +22,7 @@ data Options {
   as_helper: Bool,                 // (internal) take jobs on standard input
 }
 
-type HelperCount = Size where it >= 1
+type HelperCount = Int where it >= 1
 type Timeout = Duration where it > 0s, "has to be more than 0s"
 
 Options is cli.Cli { folder as "FOLDER", stall as "--stall RULE" }

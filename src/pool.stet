@@ -20,7 +20,7 @@ type State = starting | idle | busy(Assignment)
 type Helper { state: State, silent_for: Duration = 0s, lines: LineReader }
 
 pub type Pool {
-  size: Size,
+  size: Int,
   timeout: Duration,
   pub readonly rehearsal: Rehearsal,
   processes: Children<Int> = Children<Int>.new(system.no_limit),
@@ -33,10 +33,10 @@ pub type Pool {
 // What the operator is told while the survey runs.
 pub type Notice =
   | abandoned(Step, Cause)
-  | did_not_start(exec.ExitStatus, helpers_left: Size)
+  | did_not_start(exec.ExitStatus, helpers_left: Int)
   | helper_error(Text)
 
-pub fn Pool.new(size: Size, timeout: Duration, take rehearsal: Rehearsal) -> Pool {
+pub fn Pool.new(size: Int, timeout: Duration, take rehearsal: Rehearsal) -> Pool {
   Pool { size, timeout, rehearsal }
 }
 
