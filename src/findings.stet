@@ -20,7 +20,13 @@ pub type Missing =
   | listing        // This folder may have more entries than were listed.
   | untried(Size)  // This many of the folder's listed entries were never asked about.
 
+spec fn is_fully_surveyed(folder: Folder) -> Bool {
+  folder.ledger.is_fully_listed and folder.ledger.waiting.is_empty() and folder.refusals.is_empty()
+}
+
 pub fn Findings.of(survey: Survey) -> Findings {
+  claim result.is_complete() == every node in survey.nodes { is_fully_surveyed(node.folder) }
+
   var findings = Findings {}
   for id: FolderId, node in survey.nodes {
     findings.totals.add(node.folder.ledger.totals)
@@ -43,6 +49,8 @@ pub fn Findings.is_complete(self) -> Bool { @gaps.is_empty() }
 // This goes by what the ledger still lacks, and not by what was given up, so even work that got
 // lost would be named. Its paths start at the folder.
 fn gaps_in(folder: Folder) -> List<Gap> {
+  claim result.is_empty() == is_fully_surveyed(folder)
+
   var gaps = List<Gap>(), untried: Size = 0
   if not folder.ledger.is_fully_listed { gaps.push(Gap { path: [], missing: :listing }) }
   for name, _ in folder.refusals { gaps.push(Gap { path: [name], missing: :entry }) }

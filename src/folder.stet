@@ -48,6 +48,11 @@ pub fn Folder.listed(edit self) { @ledger.end_listing() }
 
 // Returns whether this is the first answer for that name.
 pub fn Folder.examined(edit self, name: Text, answer: Answer, next_job: Int) -> Bool {
+  // An entry that stops waiting is either counted or on record as refused.
+  claim if result {
+    @refusals.has(name) or @ledger.totals.entries() == (old @ledger).totals.entries() + 1
+  }
+
   @stall_run = 0
   @first_job_after_answer = next_job
   match answer {
