@@ -61,14 +61,14 @@ def is_dead(pid):
 
 
 def a_killed_helper_is_replaced_at_once():
-    surveyor = start("--timeout=1h", "--stall=listing:1=sub")
+    surveyor = start("--timeout=1h", "--helpers=1", "--stall=listing:1=sub")
     os.kill(stalled_helper(surveyor), signal.SIGKILL)
     finish(surveyor, 0, "lost its helper; recovered", "Complete: 21 entries")
 
 
 def no_helper_outlives_the_surveyor():
     for ending, phrases in [(signal.SIGTERM, ["Incomplete"]), (signal.SIGKILL, [])]:
-        surveyor = start("--timeout=1h", "--stall=listing=sub")
+        surveyor = start("--timeout=1h", "--helpers=1", "--stall=listing=sub")
         helper = stalled_helper(surveyor)
         surveyor.send_signal(ending)
         finish(surveyor, -ending, *phrases)
