@@ -69,11 +69,16 @@ pub fn Folder.failed_to_open(edit self, setback: Setback) { @opening.record(setb
 
 // Returns whether to list it again.
 pub fn Folder.failed_to_list(edit self, setback: Setback, retries: Size) -> Bool {
+  claim @listing.causes == (old @listing).causes + [setback.cause]
   claim result == not @listing.are_used_up(retries)
   claim result or @listing.causes.size >= 1 + retries
 
   @listing.record(setback)
   not @listing.are_used_up(retries)
+}
+
+spec fn Folder.failures_of(self, name: Text) -> Int {
+  if @suspects.get(name) is some(tries) { tries.causes.size } else { 0 }
 }
 
 // A helper was lost on `suspect` before it reached `siblings`. Returns the pieces to examine next.
@@ -92,6 +97,12 @@ pub fn Folder.failed_to_examine(
 
   claim siblings.has(suspect)
     or every piece in result { piece == [suspect] or not piece.has(suspect) }
+
+  // The suspect is charged with one failure, and nobody else with any.
+  claim @failures_of(suspect) == (old self).failures_of(suspect) + 1
+  claim every other: Text {
+    other == suspect or @suspects.get(other) == (old @suspects).get(other)
+  }
 
   // The pieces get smaller.
   claim every piece in result { piece.size == 1 or 2 * piece.size <= siblings.size + 1 }
