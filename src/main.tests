@@ -1,8 +1,33 @@
 // These run the real surveyor and its real helpers on a simulated machine.
+import sim
+import system
 import tasks
+import unix
 import server/scenarios { run_command, set_disk_fault, start_command }
 
-fn with_tree(scene: fn()) {
+// What happens when a helper asks the system about an entry.
+type Ailment = takes(Duration)
+
+// The disk as the helpers see it. An entry whose name has no ailment is healthy.
+type AgingDisk { ailments: Map<Text, Ailment> }
+
+AgingDisk is FileInfo {
+  forward stat_of, id_of, open_parent, read_folder, read_names, read_link_in, disk_space
+  forward get_attribute, read_attributes, check_access, has_writer_in, real_path_of
+  forward take_cause, forget_causes, are_new_files_private
+
+  fn stat(self, at: system.At, follow: Bool) -> FileInfo.stat {
+    if at is :below(_, name) and @ailments.get(name.utf8_lossy()) is some(ailment) {
+      match ailment {
+        :takes(time) => Sim.block_core(time.ms())
+      }
+    }
+
+    FileInfo.stat(at, follow)
+  }
+}
+
+fn with_tree(ailments: [(Text, Ailment)] = [], scene: fn()) {
   files: [(Str, [u8])] = [
     ("top/note", "1"),
     ("top/photos/a", "22"),
@@ -11,7 +36,14 @@ fn with_tree(scene: fn()) {
     ("top/old/1999/tax", "sixteen bytes..."),
   ]
 
-  scenarios.run(main, autostart: false, files: files, other_programs: _ => main(), scene)
+  disk = AgingDisk { ailments: Map.of_pairs(ailments) }
+  scenarios.run(
+    main,
+    autostart: false,
+    files: files,
+    other_programs: _ => with FileInfo = disk { main() },
+    scene,
+  )
 }
 
 test "a healthy tree is counted in full" with scenarios {
@@ -66,6 +98,35 @@ test "the surveyor doesn't hang even if the whole tree does" with scenarios {
     run = run_command("top --timeout 2s --retries 1")
     expect 4s <= Clock.monotonic() - began < 5s
     expect run.exit_code == 1 and run.stdout.contains("top  opening stalled 2 times; given up")
+  })
+}
+
+test "a slow helper that keeps reporting is left alone, however long its job" with scenarios {
+  slow = Ailment.takes(9500ms)
+  with_tree([("a", slow), ("b", slow), ("c", slow)], () => {
+    began = Clock.monotonic()
+    run = run_command("top --timeout 10s --retries 0 --helpers {each(1, 4)}")
+    expect Clock.monotonic() - began > 28s
+    expect run.exit_code == 0 and run.stderr == "" and run.stdout.starts_with("Totals")
+  })
+}
+
+test "a helper that has long been idle gets the whole timeout for its next job" with scenarios {
+  slow = Ailment.takes(9500ms)
+  with_tree([("note", slow), ("photos", slow), ("old", slow), ("a", slow), ("1999", slow)], () => {
+    run = run_command("top --timeout 10s --retries 0")
+    expect run.exit_code == 0 and run.stderr == ""
+  })
+}
+
+test "among slow entries, only the one that outlasts the timeout is blamed" with scenarios {
+  culprit = each("a", "b", "c")
+  ailments: List<(Text, Ailment)> =
+    ["a", "b", "c"].map(name => (name, :takes(if name == culprit { 11500ms } else { 9500ms })))
+  with_tree(ailments, () => {
+    run = run_command("top --timeout 10s")
+    expect run.stderr == "survey: top/photos/{culprit}: entry stalled\n".repeat(3)
+    expect run.stdout.ends_with("Incomplete: 7 entries counted, 1 part unsurveyed.\n")
   })
 }
 
