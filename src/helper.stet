@@ -28,6 +28,11 @@ fn perform(top: Path, job: Job, report: fn(Progress) fails io.Error) {
 
 // Makes all of the job's reports but the last, which it returns.
 fn work(top: Path, job: Job, report: fn(Progress) fails io.Error) -> Progress {
+  // A listing is only called over once the system has said that there are no more names.
+  claim if succeeds and result is :listed {
+    last FileInfo.read_names returned :ok(entries) and entries.is_empty()
+  }
+
   folder = descend(top, job, report)
   match job.work {
     :list => {
@@ -75,6 +80,14 @@ fn next_names(folder: io.Folder, from_start: Bool) -> List<Text> {
 }
 
 fn examine(folder: io.Folder, job: Job, name: Str) -> Answer {
+  // Facts are only ever what the system said, so no error can be counted as an entry.
+  claim if succeeds and result is :facts(facts) {
+    last file_details.metadata_in(_, asked) returned some(said)
+      and asked == name
+      and facts.kind == kind_of(said.kind)
+      and facts.bytes == said.size
+  }
+
   rehearse(job, :entry(name))
   metadata = ask(
     () => file_details.metadata_in(folder, name) else fail folder.error(name, :missing)

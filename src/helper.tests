@@ -23,6 +23,22 @@ test "each name gets an answer, even after one that has gone" {
   ]
 }
 
+test "no error about an entry is taken for facts, or keeps the next from being tried" {
+  Fs.files["top/bad"] = []
+  Fs.files["top/note"] = [1, 2, 3]
+  FileInfo.stat.answer_next(:failed(each(system.FsError.all)))
+  expect reports_of(Job { folder: [], work: :examine(["bad", "note"]) })
+    is [:opened, :examined(:refused(_)), :examined(:facts(Facts { kind: :file, bytes: 3 }))]
+}
+
+test "a refusal gives the system's exact cause" {
+  Fs.files["top/bad"] = []
+  FileInfo.stat.answer_next(:failed(:other))
+  FileInfo.take_cause.answer_next(unix.SystemError { number: 5 })
+  expect reports_of(Job { folder: [], work: :examine(["bad"]) })
+    == [:opened, :examined(:refused("input/output error"))]
+}
+
 test "a link is described, and never followed" {
   Fs.files["top/real/note"] = []
   file_details.make_symlink("real", "top/link")
@@ -35,4 +51,14 @@ test "a listing that fails isn't reported as over" {
   Fs.files["top/note"] = []
   FileInfo.read_names.answer_next(:failed(:denied))
   expect reports_of(Job { folder: [], work: :list }) == [:opened, :failed("access is denied")]
+}
+
+test "no error in opening or listing a folder makes it look empty" {
+  Fs.files["top/note"] = []
+  reason = each(system.FsError.all)
+  FileInfo.read_names.answer_next(:failed(reason))
+  expect reports_of(Job { folder: [], work: :list }) is [:opened, :failed(_)]
+
+  Disk.open.answer_next(:failed(reason))
+  expect reports_of(Job { folder: [], work: :list }) is [:failed(_)]
 }

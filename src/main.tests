@@ -6,7 +6,7 @@ import unix
 import server/scenarios { run_command, set_disk_fault, start_command }
 
 // What happens when a helper asks the system about an entry.
-type Ailment = takes(Duration)
+type Ailment = takes(Duration) | refuses(system.FsError)
 
 // The disk as the helpers see it. An entry whose name has no ailment is healthy.
 type AgingDisk { ailments: Map<Text, Ailment> }
@@ -20,6 +20,7 @@ AgingDisk is FileInfo {
     if at is :below(_, name) and @ailments.get(name.utf8_lossy()) is some(ailment) {
       match ailment {
         :takes(time) => Sim.block_core(time.ms())
+        :refuses(reason) => return :failed(reason)
       }
     }
 
@@ -127,6 +128,34 @@ test "among slow entries, only the one that outlasts the timeout is blamed" with
     run = run_command("top --timeout 10s")
     expect run.stderr == "survey: top/photos/{culprit}: entry stalled\n".repeat(3)
     expect run.stdout.ends_with("Incomplete: 7 entries counted, 1 part unsurveyed.\n")
+  })
+}
+
+test "an entry that answers with an error is named, and not counted or retried" with scenarios {
+  with_tree([("b", :refuses(:denied)), ("old", :refuses(:denied))], () => {
+    run = run_command("top")
+    expect run.exit_code == 1 and run.stderr == ""
+    expect run.stdout == """
+      Trouble spots
+        top
+          old     entry failed (access is denied); given up
+          photos
+            b     entry failed (access is denied); given up
+
+      Unsurveyed
+        top/old       this entry, and anything below it
+        top/photos/b  this entry, and anything below it
+
+      Totals
+        files            3
+        folders          1
+        links            0
+        others           0
+        bytes in files  11  11 B
+
+      Incomplete: 4 entries counted, 2 parts unsurveyed.
+
+      """
   })
 }
 
