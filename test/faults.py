@@ -1,0 +1,121 @@
+#!/usr/bin/env python3
+"""Makes the built program's real system calls hang, crawl and fail, by way of strace."""
+import os
+import shutil
+import signal
+import subprocess
+import sys
+from pathlib import Path
+
+ASK, OPEN, LIST = "%%stat", "openat2", "getdents64"
+HANG = "delay_enter=3600s"
+
+
+def strace(*options, survey):
+    """Runs a survey under strace, and returns its exit code, report and notices."""
+    # With -D the surveyor is our own child, so it's seen to end while its helpers still hang.
+    command = ["strace", "-D", "-f", "-qq", "-o", "trace", *options, os.environ["PROGRAM"], *survey.split()]
+    with open("report", "w") as report, open("notices", "w") as notices:
+        surveyor = subprocess.Popen(command, stdout=report, stderr=notices, start_new_session=True)
+    try:
+        exit_code = surveyor.wait(timeout=60)
+    finally:
+        try:
+            os.killpg(surveyor.pid, signal.SIGKILL)  # This ends strace, which lets the helpers die.
+        except ProcessLookupError:
+            pass
+    lines = Path("notices").read_text().splitlines()
+    rows = [" ".join(line.split()) for line in Path("report").read_text().splitlines()]
+    return exit_code, rows, [line for line in lines if not line.startswith("strace: ")]
+
+
+def survey_with(call, fault, *names, survey="top"):
+    """Injects the fault wherever the call is given one of these names, or a folder open at one."""
+    return strace(*(f"--trace-path={name}" for name in names), f"--inject={call}:{fault}", survey=survey)
+
+
+def expect(run, exit_code, notices, *rows):
+    assert run[0] == exit_code and run[2] == notices and all(row in run[1] for row in rows), run
+
+
+def an_entry_that_hangs_costs_only_itself():
+    expect(
+        survey_with(ASK, HANG, "e3", survey="top --timeout=2s --retries=1 --branch-after=2"),
+        1,
+        ["survey: top/sub/e3: entry stalled"] * 2,
+        "e3 entry stalled 2 times; given up",
+        "top/sub/e3 this entry, and anything below it",
+        "bytes in files 247 247 B",
+        "Incomplete: 8 entries counted, 1 part unsurveyed.",
+    )
+
+
+def an_entry_that_fails_is_named_and_not_counted():
+    for error, words in [("EIO", "input/output error"), ("ENOENT", "no such file or directory")]:
+        expect(
+            survey_with(ASK, f"error={error}", "e3"),
+            1,
+            [],
+            f"e3 entry failed ({words}); given up",
+            "top/sub/e3 this entry, and anything below it",
+            "bytes in files 247 247 B",
+            "Incomplete: 8 entries counted, 1 part unsurveyed.",
+        )
+
+
+def a_job_may_outlast_the_timeout_if_each_call_returns():
+    run = survey_with(ASK, "delay_enter=500ms", *ENTRIES, survey="top --timeout=3s --retries=0")
+    expect(run, 0, [], "Complete: 9 entries counted.")
+    assert Path("trace").read_text().count("DELAYED") >= 7
+
+
+def a_folder_that_will_not_open_is_given_up_after_its_retries():
+    for fault, words in [(HANG, "stalled"), ("error=EIO", "failed (input/output error)")]:
+        expect(
+            survey_with(OPEN, fault, "sub", survey="top --timeout=2s --retries=1"),
+            1,
+            ["survey: top/sub: opening stalled"] * 2 if fault == HANG else [],
+            f"sub opening {words} 2 times; given up",
+            "top/sub whatever wasn't listed in this folder",
+            "Incomplete: 1 entry counted, 1 part unsurveyed.",
+        )
+
+
+def names_that_each_replacement_lists_again_count_once():
+    # Each helper gets the folder's names, and hangs when it asks for more.
+    expect(
+        survey_with(LIST, HANG + ":when=2+", "top/sub", survey="top --timeout=2s --retries=1 --helpers=1"),
+        1,
+        ["survey: top/sub: listing stalled"] * 2,
+        "top/sub whatever wasn't listed in this folder",
+        "bytes in files 255 255 B",
+        "Incomplete: 9 entries counted, 1 part unsurveyed.",
+    )
+
+
+def only_helpers_touch_the_tree():
+    # The compiler checks our own code for this, but not the runtime that starts it.
+    expect(strace("--trace=%file", survey="top"), 0, [], "Complete: 9 entries counted.")
+    calls = [line.split(maxsplit=1) for line in Path("trace").read_text().splitlines()]
+    surveyor = calls[0][0]
+    helpers = {pid for pid, call in calls if "--as-helper" in call}
+    visitors = {pid for pid, call in calls if '"top' in call and not call.startswith("execve(")}
+    assert visitors and visitors <= helpers - {surveyor}, calls
+
+
+if not shutil.which("strace") or subprocess.run(["strace", "-o", "trace", "true"]).returncode != 0:
+    Path(os.environ["SKIP_FILE"]).write_text("this needs strace, and the right to use it")
+    sys.exit()
+
+# Each size is a power of two, so the total says exactly which entries were counted.
+ENTRIES = [f"e{number}" for number in range(8)]
+os.makedirs("top/sub")
+for number, name in enumerate(ENTRIES):
+    Path("top/sub", name).write_bytes(bytes(1 << number))
+
+an_entry_that_hangs_costs_only_itself()
+an_entry_that_fails_is_named_and_not_counted()
+a_job_may_outlast_the_timeout_if_each_call_returns()
+a_folder_that_will_not_open_is_given_up_after_its_retries()
+names_that_each_replacement_lists_again_count_once()
+only_helpers_touch_the_tree()
