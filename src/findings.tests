@@ -1,21 +1,31 @@
 // Runs whole surveys on made-up trees with made-up faults, with several helpers whose reports
 // interleave in any order. The findings are compared with what the tree itself says they should be.
 import sim
+import ./history { Event, History }
 import ./model { Entry, Fault, Few, Move, Seed, Tree, first_batch_size, totals_of }
-import ./survey { Assignment }
+import ./survey { Assignment, Step }
 
-data Helper { assignment: Assignment, moves_left: List<Move> }
+data Helper { assignment: Assignment, began: Int, moves_left: List<Move> }
 
-fn Tree.run_survey(edit self, policy: Policy, helper_count: Int) -> Findings {
-  var survey = Survey.new(policy), helpers = List<Helper>()
+// Calls `look` before each move, with what a survey that was stopped there would have.
+fn Tree.watch_survey(
+  edit self,
+  policy: Policy,
+  helper_count: Int,
+  look: fn(Survey, History),
+) -> (Findings, History) {
+  var survey = Survey.new(policy), history = History {}, helpers = List<Helper>()
   loop {
     while helpers.size < helper_count and survey.assign() is some(assignment) {
-      helpers.push(Helper { assignment, moves_left: @perform(assignment.job) })
+      moves_left = @perform(assignment.job)
+      helpers.push(Helper { assignment, began: history.events.size, moves_left })
     }
 
-    if helpers.is_empty() { return Findings.of(survey) }
+    if helpers.is_empty() { return (Findings.of(survey), history) }
+    look(survey, history)
     var helper = helpers.swap_remove(Sim.below(helpers.size))
     move = helper.moves_left.remove(0)
+    history.events.push(Event { move, job_began: helper.began })
     match move.outcome {
       :lost(cause) => expect survey.abandon(helper.assignment, cause) == move.step
       :report(progress) =>
@@ -24,6 +34,10 @@ fn Tree.run_survey(edit self, policy: Policy, helper_count: Int) -> Findings {
 
     if not helper.moves_left.is_empty() { helpers.push(helper) }
   }
+}
+
+fn Tree.run_survey(edit self, policy: Policy, helper_count: Int) -> Findings {
+  @watch_survey(policy, helper_count, (_, _) => {}).0
 }
 
 // Whether a survey can learn this entry's name, if every step gets one try and its retries.
@@ -77,6 +91,107 @@ test "the findings are exactly what the faults allow" (
   })
 }
 
+// The totals, gaps and map say just what has been heard, whether or not the survey is over.
+fn expect_true_to(history: History, tree: Tree, findings: Findings, policy: Policy) {
+  answered = tree.entries.filter(entry => history.answered_at(entry.path) is not none)
+  expect findings.totals == totals_of(answered)
+  expect not findings.is_complete() or findings.totals == totals_of(tree.entries[1..])
+
+  var gaps = List<Gap>()
+  for folder in [tree.entries[0]] + answered.filter(entry => entry.is_folder()) {
+    var untried = 0
+    for path in history.listed_in(folder.path) {
+      is_answered = history.answered_at(path) is not none
+      if is_answered and tree.at(path).answer is :facts(_) { continue }
+      if is_answered or not history.causes(Step { action: :examine, path }).is_empty() {
+        gaps.push(Gap { path, missing: :entry })
+      } else {
+        untried += 1
+      }
+    }
+
+    if not history.is_listed(folder.path) {
+      gaps.push(Gap { path: folder.path, missing: :listing })
+    }
+
+    if untried > 0 {
+      gaps.push(Gap { path: folder.path, missing: :untried(untried) })
+    }
+  }
+
+  expect findings.gaps == gaps.sorted_by(gap => gap.path[..])
+
+  for step in tree.failures {
+    expect history.causes(step).is_empty() or findings.spots.any(spot => {
+      spot.path == step.path and spot.trouble is :step(action, _) and action == step.action
+    })
+  }
+
+  for spot in findings.spots {
+    :step(action, causes) = spot.trouble else continue
+    step = Step { action, path: spot.path }
+    if action == :examine
+        and history.answered_at(spot.path) is not none
+        and tree.at(spot.path).answer is :refused(reason) {
+      expect causes == history.causes(step) + [:refused(reason)] and spot.fate == :given_up
+    } else {
+      expect causes == history.causes(step)
+      expect spot.fate != :given_up or history.tries_in_vain(step) >= 1 + policy.retries
+      expect action == :open or history.tries_in_vain(step) <= 1 + policy.retries
+    }
+  }
+}
+
+fn rough_tree(seeds: [Seed], flakiness: Few) -> Tree {
+  Tree { ..Tree.grow(seeds), flakiness, shuffles_listings: true }
+}
+
+test "wherever a survey is stopped, it counts what was heard and names all the rest" (
+  seeds: List<Seed>,
+  flakiness: Few,
+  retries: Few,
+  slack: Few,
+  more_helpers: Few,
+) {
+  var tree = rough_tree(seeds, flakiness), stops = List<(Findings, History)>()
+  policy = Policy { retries, branch_after: 2 + slack }
+  ending = tree.watch_survey(policy, 1 + more_helpers, (survey, history) => {
+    if Sim.below(8) == 0 { stops.push((Findings.of(survey), history)) }
+  })
+
+  for (findings, history) in stops + [ending] { expect_true_to(history, tree, findings, policy) }
+}
+
+// Whether the rules allow a survey to end with this gap.
+fn Gap.is_allowed(self, history: History, policy: Policy) -> Bool {
+  openings = if @missing == :entry { @path.size } else { @path.size + 1 }
+  for depth in 0..openings {
+    if history.is_spent(:open, @path[..depth], policy.retries) { return true }
+  }
+
+  match @missing {
+    :entry =>
+      history.answered_at(@path) is not none or history.is_spent(:examine, @path, policy.retries)
+    :listing => history.is_spent(:list, @path, policy.retries)
+    :untried(_) => history.stalled_since_last_answer(@path)
+        .count(path => history.is_spent(:examine, path, policy.retries))
+      >= policy.branch_after
+  }
+}
+
+test "at any depth, nothing is left out until its retries are spent" (
+  seeds: List<Seed>,
+  flakiness: Few,
+  retries: Few,
+  slack: Few,
+  more_helpers: Few,
+) {
+  var tree = rough_tree(seeds, flakiness)
+  policy = Policy { retries, branch_after: 2 + slack }
+  (findings, history) = tree.watch_survey(policy, 1 + more_helpers, (_, _) => {})
+  for gap in findings.gaps { expect gap.is_allowed(history, policy) }
+}
+
 // One folder of files, each of which stalls this many times.
 fn flat_tree(stalls: [Few]) -> Tree {
   Tree.grow(stalls.map(times => Seed {
@@ -122,4 +237,25 @@ test "a few bad entries among good ones aren't a slow branch" {
   var tree = flat_tree([0, 3, 0, 3, 0])
   findings = tree.run_survey(Policy { retries: 2, branch_after: 5 }, 1)
   expect findings.spots.map(spot => spot.path.join("/")) == ["1", "3"]
+}
+
+test "a dead folder deep in the tree is given up, and costs the other folders nothing" (
+  more_helpers: Few,
+) {
+  folder = Seed { parent: 0, is_folder: true, bytes: 0, fault: none }
+  good = Seed { ..folder, is_folder: false, bytes: 1 }
+  bad = Seed { ..good, fault: Fault { action: :examine, times: 3 } }
+  var seeds = List.filled_by(3, parent => Seed { ..folder, parent: u8(parent) })
+  for _ in 0..20 {
+    seeds.extend([good, Seed { ..good, parent: 1 }, Seed { ..good, parent: 2 }])
+    seeds.push(Seed { ..bad, parent: 3 })
+  }
+
+  var tree = Tree.grow(seeds)
+  policy = Policy { retries: 2, branch_after: 2 }
+  (findings, history) = tree.watch_survey(policy, 1 + more_helpers, (_, _) => {})
+  expect findings.totals == Totals { files: 60, folders: 3, file_bytes: 60 }
+  expect findings.spots[0] is Spot { trouble: :slow_branch(_, _), fate: :given_up, .. }
+  expect findings.gaps[0].path == ["0", "1", "2"] and findings.gaps[0].missing is :untried(_)
+  expect findings.gaps.all(gap => gap.is_allowed(history, policy))
 }

@@ -1,5 +1,6 @@
 // A made-up tree with made-up faults, which says what a helper would do with each job. It shares no
 // logic with the surveyor.
+import sim
 import ./protocol { Answer, Job, Progress }
 import ./survey { Action, Step }
 import ./totals { Facts, Totals }
@@ -26,7 +27,13 @@ pub data Entry { path: List<Text>, answer: Answer, fault: Fault? = none }
 pub data Move { step: Step, outcome: Outcome }
 pub type Outcome = report(Progress) | lost(Cause)
 
-pub data Tree { entries: List<Entry>, failures: List<Step> = [] }
+pub data Tree {
+  entries: List<Entry>,
+  failures: List<Step> = [],
+  // Besides its fault, any step goes wrong at random this many times in eight.
+  flakiness: Few = 0,
+  shuffles_listings: Bool = false,
+}
 
 pub fn Tree.grow(seeds: [Seed]) -> Tree {
   var entries: List<Entry> = [Entry { path: [], answer: :facts(Facts { kind: :folder }) }]
@@ -91,13 +98,22 @@ pub fn Tree.names_in(self, folder: [Text]) -> List<Text> {
 // A listing that goes wrong gives this many names first.
 pub const first_batch_size = 2
 
+fn Tree.next_mishap(self, step: Step) -> Mishap? {
+  entry = @at(step.path)
+  if entry.fault is some(fault)
+      and @failures.count(earlier => earlier == step) < entry.failures(step.action) {
+    return fault.mishap
+  }
+
+  if @flakiness == 0 or Sim.below(8) < 8 - @flakiness { return none }
+  sim.one_of(Mishap.all.filter(mishap => mishap != :error or step.action != :examine))
+}
+
 // Tries a step, and returns whether it went wrong, which is then the last of the moves.
 fn Tree.goes_wrong(edit self, step: Step, edit moves: List<Move>) -> Bool {
-  entry = @at(step.path)
-  fault = entry.fault else return false
-  if @failures.count(earlier => earlier == step) >= entry.failures(step.action) { return false }
+  mishap = @next_mishap(step) else return false
   @failures.push(step)
-  cause = fault.mishap.cause
+  cause = mishap.cause
   moves.push(Move {
     step,
     outcome: if cause is :refused(reason) { :report(:failed(reason)) } else { :lost(cause) },
@@ -117,7 +133,11 @@ pub fn Tree.perform(edit self, job: Job) -> List<Move> {
   match job.work {
     :list => {
       step = Step { action: :list, path: job.folder }
-      names = @names_in(job.folder)
+      var names = @names_in(job.folder)
+      if @shuffles_listings {
+        for at in 1..names.size { names.swap(at, at - Sim.below(at + 1)) }
+      }
+
       first = names.first_items(first_batch_size)
       moves.push(Move { step, outcome: :report(:found(first)) })
       if @goes_wrong(step, edit moves) { return moves }
