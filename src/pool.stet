@@ -116,6 +116,16 @@ fn Helper.is_overdue(self, timeout: Duration) -> Bool {
 }
 
 fn Pool.handle(edit self, take event: Event<Int>, edit survey: Survey) {
+  // Nothing that an abandoned helper says or does reaches the survey.
+  claim if old event is :output(key, _) | :exited(key, _) and not (old @helpers).has(key) {
+    identical(survey, old survey) and identical(@helpers, old @helpers)
+  }
+
+  // Whatever a helper says starts its timeout again.
+  claim if old event is :output(key, _) and @helpers.get(key) is some(helper) {
+    helper.silent_for == 0s
+  }
+
   match take event {
     :output(key, bytes) => if edit @helpers.get(key) is some(helper) {
       helper.silent_for = 0s
@@ -144,6 +154,8 @@ fn Helper.hear(edit self, take bytes: List<u8>, edit survey: Survey) {
 }
 
 fn Pool.abandon(edit self, key: Int, ending: exec.ExitStatus, edit survey: Survey) {
+  claim not @helpers.has(key)
+
   helper = @helpers.swap_remove(key) else return
   @processes.stop(key)
   match helper.state {
