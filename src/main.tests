@@ -167,6 +167,26 @@ test "a missing folder isn't taken for an empty one" with scenarios {
   })
 }
 
+fn fail_to_start(hangs: Bool) -> u8 {
+  if hangs { _ = tasks.sleep(forever) } else { io.print_error("out of luck") }
+  1
+}
+
+test "if no helper starts, the survey says so, and blames nothing on the tree" with scenarios {
+  hangs = each(false, true)
+  scenarios.run(main, autostart: false, other_programs: _ => fail_to_start(hangs), () => {
+    began = Clock.monotonic()
+    run = run_command("top --helpers 2 --timeout 1s")
+    expect run.exit_code == 2 and run.stderr.count("a helper didn't start") == 2
+    expect run.stdout.starts_with("Unsurveyed\n  top  whatever wasn't listed in this folder\n")
+    if hangs {
+      expect 30s <= Clock.monotonic() - began < 31s
+    } else {
+      expect run.stderr.contains("a helper says: out of luck")
+    }
+  })
+}
+
 test "options that are out of range are rejected" with scenarios {
   with_tree(() => {
     for option in ["--helpers 0", "--timeout 0s", "--retries=-1"] {
