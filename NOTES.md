@@ -2,6 +2,7 @@
 
 ## Open questions
 - **May many stalled entries keep their siblings from being tried?** SPEC.md says that one never does, and that a branch can be given up. Trying every entry of a dead folder could take days. So the rest of a folder is given up once `--branch-after` different entries (at least 2) have stalled in a row, and each has used all its retries with no answer from any entry of that folder in between. A large value has every entry tried. Subfolders that answer as entries, and then hang when they're opened or listed, don't count toward it: each is a branch with its own retries.
+- **How long may a stalling listing go on while it finds new names?** New names may mean that it got further, or just that the folder is gaining files, and then it would be retried forever. So they renew its retries only until it has failed 100 times. A huge folder that stalls more often than that, though it gets further each time, is named as unsurveyed. A larger `--retries` lets it finish.
 
 ## Rules that must always hold
 1. No entry is counted twice, however many helpers report it.
@@ -17,7 +18,7 @@
 - Links aren't followed, though the surveyed folder may be one. Mounts are entered, but the runtime denies /proc, which is then named as unsurveyed.
 - An error in opening or listing a folder is retried like a stall, and so is a step whose helper dies. A surveyed folder that's missing is unsurveyed, with exit code 1.
 - An error in asking about an entry is its answer, and isn't retried. The entry is named as unsurveyed, even if it was just removed since it was listed.
-- A folder gets its retries afresh whenever it opens, and a listing whenever it finds new names. Helpers that stall on one folder together use up one try.
+- A folder gets its retries afresh whenever it opens, and a listing whenever it finds new names, until it has failed 100 times. Helpers that stall on one folder together use up one try.
 - Retries are handed out only when no fresh work is waiting.
 - The map calls a folder a slow branch if its untried entries were held back, or if at least two entries stalled and they're more than half of those tried. Other stalled entries are shown by themselves.
 - A helper has 30 seconds to start, or the timeout if that's longer. Each one that doesn't start leaves the survey with one fewer, and with none left it reports what it has.

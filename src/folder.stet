@@ -6,6 +6,10 @@ import ./tries { Setback, Tries }
 // Enough to make a job worth handing out, and few enough for helpers to share a large folder.
 const names_per_job = 256
 
+// New names may only mean that the folder is gaining files, and not that its listing got further.
+// So once it has failed this often, they no longer renew its retries.
+const max_forgiven_failures = 100
+
 // One stalled entry is never enough to call a branch slow.
 pub type BranchLimit = Int where it >= 2
 
@@ -38,7 +42,7 @@ pub fn Folder.found(edit self, names: [Text]) -> List<Names> {
     if @ledger.list(name) { new_names.push(name) }
   }
 
-  if not new_names.is_empty() { @listing.renew() }
+  if not new_names.is_empty() and @listing.causes.size < max_forgiven_failures { @listing.renew() }
   var pieces = List<Names>()
   for piece in new_names.chunks(names_per_job) { pieces.push(copy piece) }
   pieces

@@ -37,6 +37,25 @@ test "work below a given-up folder resumes if another helper gets in after all" 
   expect survey.play([]).job == stuck.job
 }
 
+test "a listing that always stalls is given up, even if its folder keeps gaining files" {
+  retries = each(0, 2, 200)
+  var survey = Survey.new(Policy { retries, branch_after: 16 }), tries = 0
+  while tries < 1000 and survey.assign() is some(assigned) {
+    var assignment = assigned
+    _ = survey.record(edit assignment, :opened)
+    if assignment.job.work is :list {
+      tries += 1
+      _ = survey.record(edit assignment, :found(["log {tries}"]))
+      _ = survey.abandon(assignment, :stalled)
+    } else {
+      _ = survey.record(edit assignment, a_file)
+    }
+  }
+
+  expect tries == if retries == 0 { 1 } else { 100 + retries }
+  expect survey.nodes[0].folder.ledger.totals.files == tries
+}
+
 test "a report that's out of turn is rejected" {
   var survey = Survey.new(Policy { retries: 2, branch_after: 16 })
   expect survey.play([:opened, a_file]) fails OutOfTurn {}
