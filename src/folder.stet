@@ -31,12 +31,33 @@ pub type Folder {
 }
   claim @stall_run <= @suspects.size
 
+  // Nothing gives an entry its tries back.
+  claim every method {
+    every name: Text {
+      @tries_left_for(name, 0) <= (old self).tries_left_for(name, 0)
+    }
+  }
+
+pub spec fn Folder.tries_left_for(self, name: Text, retries: Int) -> Int {
+  if @suspects.get(name) is some(tries) { tries.left(retries) } else { 1 + retries }
+}
+
+// The most tries that the listing can still get, whatever it finds.
+spec fn Folder.most_listings_left(self, retries: Int) -> Int {
+  if @listing.causes.size >= 100 { return @listing.left(retries) }
+  100 - @listing.causes.size + 1 + retries
+}
+
 pub fn Folder.new() -> Folder { Folder {} }
 
 pub fn Folder.opened(edit self) { @opening.renew() }
 
 // Takes a batch of names from a listing, and returns the new ones in pieces to examine.
 pub fn Folder.found(edit self, names: [Text]) -> List<Names> {
+  claim every retries: Size {
+    @most_listings_left(retries) == (old self).most_listings_left(retries)
+  }
+
   var new_names = List<Text>()
   for name in names {
     if @ledger.list(name) { new_names.push(name) }
@@ -69,13 +90,23 @@ pub fn Folder.examined(edit self, name: Text, answer: Answer, next_job: Int) -> 
   }
 }
 
-pub fn Folder.failed_to_open(edit self, setback: Setback) { @opening.record(setback) }
+pub fn Folder.failed_to_open(edit self, setback: Setback) {
+  claim @opening.failed_in_a_row
+    == (old @opening).failed_in_a_row + if (old @opening).is_new_try(setback.job) { 1 } else { 0 }
+
+  @opening.record(setback)
+}
 
 // Returns whether to list it again.
 pub fn Folder.failed_to_list(edit self, setback: Setback, retries: Size) -> Bool {
   claim @listing.causes == (old @listing).causes + [setback.cause]
   claim result == not @listing.are_used_up(retries)
   claim result or @listing.causes.size >= 1 + retries
+
+  // A listing isn't retried forever.
+  claim if result and (old @listing).is_new_try(setback.job) {
+    0 < @most_listings_left(retries) < (old self).most_listings_left(retries)
+  }
 
   @listing.record(setback)
   not @listing.are_used_up(retries)
@@ -107,6 +138,11 @@ pub fn Folder.failed_to_examine(
   claim every other: Text {
     other == suspect or @suspects.get(other) == (old @suspects).get(other)
   }
+
+  // A failed try costs the suspect one of its tries, so it isn't retried forever.
+  claim @tries_left_for(suspect, retries)
+    == (old self).tries_left_for(suspect, retries)
+      - if ((old @suspects).get(suspect) else Tries.new()).is_new_try(setback.job) { 1 } else { 0 }
 
   // The pieces get smaller.
   claim every piece in result { piece.size == 1 or 2 * piece.size <= siblings.size + 1 }

@@ -15,7 +15,17 @@ pub type Tries {
 }
   claim @failed_in_a_row <= @causes.size
 
-pub fn Tries.new() -> Tries { Tries {} }
+// How many more tries the step is owed: one, and its retries, less those that have failed.
+pub spec fn Tries.left(self, retries: Int) -> Int { 1 + retries - @failed_in_a_row }
+
+// Whether this job was handed out after the last failure that counted.
+pub spec fn Tries.is_new_try(self, job: Int) -> Bool { job >= @first_retry_job }
+
+pub fn Tries.new() -> Tries {
+  claim result.causes.is_empty() and every job: Size { result.is_new_try(job) }
+
+  Tries {}
+}
 
 // Several helpers may run into one hung folder together. That's a single try, since a job is only
 // a retry if it was handed out after the last failure.
@@ -35,9 +45,14 @@ pub fn Tries.record(edit self, setback: Setback) {
 }
 
 // A folder is opened for every job below it, so occasional stalls mustn't add up over a survey.
-pub fn Tries.renew(edit self) { @failed_in_a_row = 0 }
+pub fn Tries.renew(edit self) {
+  claim self == Tries { ..old self, failed_in_a_row: 0 }
+
+  @failed_in_a_row = 0
+}
 
 pub fn Tries.are_used_up(self, retries: Size) -> Bool {
+  claim result == (@left(retries) <= 0)
   claim if result { @causes.size >= 1 + retries }
 
   @failed_in_a_row > retries
