@@ -66,8 +66,30 @@ fn gaps_in(folder: Folder) -> List<Gap> {
   gaps
 }
 
+// Whether the step or branch at this spot, whose path starts at the folder, is owed no more tries.
+spec fn has_had_its_retries(folder: Folder, policy: Policy, spot: Spot) -> Bool {
+  match spot.trouble {
+    :step(:open, _) => folder.opening.left(policy.retries) <= 0
+    :step(:list, _) => folder.listing.left(policy.retries) <= 0
+    :step(:examine, _) => spot.path.size == 1
+      and (folder.refusals.has(spot.path[0])
+        or folder.tries_left_for(spot.path[0], policy.retries) <= 0)
+    :slow_branch(_, _) => every name in folder.ledger.waiting {
+      if folder.suspects.has(name) {
+        folder.tries_left_for(name, policy.retries) <= 0
+      } else {
+        folder.is_dead(policy)
+      }
+    }
+  }
+}
+
 // Its paths start at the folder.
 fn spots_in(folder: Folder, policy: Policy) -> List<Spot> {
+  claim every spot in result {
+    if spot.fate == :given_up { has_had_its_retries(folder, policy, spot) }
+  }
+
   retries = policy.retries
   var spots = List<Spot>()
   if not folder.opening.causes.is_empty() {
@@ -96,6 +118,10 @@ fn spots_in(folder: Folder, policy: Policy) -> List<Spot> {
 // A folder is a slow branch, and not just the home of some bad entries, if it's being held back, or
 // if several of its entries stalled and they're most of those that were tried.
 fn slow_branch(folder: Folder, policy: Policy) -> Spot? {
+  claim if result is some(spot) and spot.fate == :given_up {
+    has_had_its_retries(folder, policy, spot)
+  }
+
   waiting = folder.ledger.waiting
   stalled = folder.suspects.count((_, tries) => tries.causes.has(:stalled))
   tried = folder.ledger.totals.entries()

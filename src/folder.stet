@@ -26,10 +26,19 @@ pub type Folder {
   // How many entries have been tried for the first time since the folder's last answer, and
   // stalled. Jobs from before that answer don't count, or bad entries that are scattered among
   // good ones would look like a run whenever their helpers timed out together.
-  stall_run: Size = 0,
+  pub readonly stall_run: Size = 0,
+  pub readonly names_in_run: ProofOnly<List<Text>> = proof_only([]),
   first_job_after_answer: Int = 0,
 }
   claim @stall_run <= @suspects.size
+
+  // The run is made of different entries, which have all stalled and never answered.
+  claim @stall_run == @names_in_run.size
+  claim every i in 0..@names_in_run.size {
+    every j in 0..i { @names_in_run[i] != @names_in_run[j] }
+  }
+
+  claim every name in @names_in_run { @suspects.has(name) and @ledger.waiting.has(name) }
 
   // Nothing gives an entry its tries back.
   claim every method {
@@ -40,6 +49,12 @@ pub type Folder {
 
 pub spec fn Folder.tries_left_for(self, name: Text, retries: Int) -> Int {
   if @suspects.get(name) is some(tries) { tries.left(retries) } else { 1 + retries }
+}
+
+// Enough entries have stalled in a row, and have had all their retries, to give up the rest.
+pub spec fn Folder.is_dead(self, policy: Policy) -> Bool {
+  @names_in_run.size >= policy.branch_after
+    and every name in @names_in_run { @tries_left_for(name, policy.retries) <= 0 }
 }
 
 // The most tries that the listing can still get, whatever it finds.
@@ -78,7 +93,11 @@ pub fn Folder.examined(edit self, name: Text, answer: Answer, next_job: Int) -> 
     @refusals.has(name) or @ledger.totals.entries() == (old @ledger).totals.entries() + 1
   }
 
+  // Any answer ends the run.
+  claim @names_in_run.is_empty()
+
   @stall_run = 0
+  @names_in_run = proof_only([])
   @first_job_after_answer = next_job
   match answer {
     :facts(facts) => @ledger.answer(name, facts)
@@ -161,7 +180,12 @@ pub fn Folder.failed_to_examine(
   if middle > 0 { pieces.push(copy siblings[..middle]) }
   if middle < siblings.size { pieces.push(copy siblings[middle..]) }
 
-  if setback.job >= @first_job_after_answer and not @suspects.has(suspect) { @stall_run += 1 }
+  is_first_try = @ledger.waiting.has(suspect) and not @suspects.has(suspect)
+  if is_first_try and setback.job >= @first_job_after_answer {
+    @stall_run += 1
+    @names_in_run = proof_only(@names_in_run + [suspect])
+  }
+
   edit tries = @suspects.get_or_insert(suspect, Tries.new())
   tries.record(setback)
   if not tries.are_used_up(retries) { pieces.push([suspect]) }
@@ -173,6 +197,7 @@ pub fn Folder.failed_to_examine(
 pub fn Folder.holds_back(self, name: Text, branch_after: BranchLimit) -> Bool {
   claim if result { @suspects.size >= branch_after and not @suspects.has(name) }
   claim if @suspects.size <= 1 { not result }
+  claim if result { @names_in_run.size >= branch_after }
 
   @stall_run >= branch_after and not @suspects.has(name)
 }
