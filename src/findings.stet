@@ -27,6 +27,14 @@ spec fn is_fully_surveyed(folder: Folder) -> Bool {
 pub fn Findings.of(survey: Survey) -> Findings {
   claim result.is_complete() == every node in survey.nodes { is_fully_surveyed(node.folder) }
 
+  // The grand totals are the sums of the folders' own.
+  spec own = survey.nodes.map(node => node.folder.ledger.totals)
+  claim result.totals.files == own.sum(totals => totals.files)
+  claim result.totals.folders == own.sum(totals => totals.folders)
+  claim result.totals.links == own.sum(totals => totals.links)
+  claim result.totals.others == own.sum(totals => totals.others)
+  claim result.totals.file_bytes == own.sum(totals => totals.file_bytes)
+
   var findings = Findings {}
   for id: FolderId, node in survey.nodes {
     findings.totals.add(node.folder.ledger.totals)

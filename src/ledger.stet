@@ -32,6 +32,10 @@ pub type Ledger {
     not @waiting.has(entry.name) and (@is_fully_listed or @answered.has(entry.name))
   }
 
+pub spec fn Ledger.has_subfolder(self, name: Text) -> Bool {
+  any entry in @counted { entry.name == name and entry.facts.kind == :folder }
+}
+
 pub fn Ledger.new() -> Ledger { Ledger {} }
 
 // Takes a name from a listing, and returns whether it's new.

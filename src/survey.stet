@@ -13,7 +13,7 @@ data Piece { place: FolderId, work: Work }
 
 pub type Survey {
   pub readonly policy: Policy,
-  pub readonly nodes: List<Node> = [],
+  pub readonly nodes: List<Node>,
   // A stack, so that the survey goes depth first and few names are waiting at once.
   fresh: List<Piece> = [],
   // What abandoned jobs left. It comes after the fresh work, which gives the disk time to recover.
@@ -23,6 +23,29 @@ pub type Survey {
   held: Map<FolderId, List<Piece>> = Map(),
   next_job: Int = 0,
 }
+  // There's one node for the top, one for each folder that was counted, and no other.
+  claim @nodes.size > 0 and @nodes[0].parent is none
+  claim every at in 1..@nodes.size {
+    @nodes[at].parent is some(parent)
+      and Int(parent) < at
+      and @nodes[parent].folder.ledger.has_subfolder(@nodes[at].name)
+  }
+
+  claim every i in 0..@nodes.size {
+    every j in 0..i {
+      @nodes[i].parent != @nodes[j].parent or @nodes[i].name != @nodes[j].name
+    }
+  }
+
+  claim every at in 0..@nodes.size {
+    every name: Text {
+      if @nodes[at].folder.ledger.has_subfolder(name) {
+        any node in @nodes {
+          node.parent is some(parent) and Int(parent) == at and node.name == name
+        }
+      }
+    }
+  }
 
 // A job that has been handed out, and how far it has got.
 pub type Assignment {
@@ -42,14 +65,9 @@ pub data Step { action: Action, path: List<Text> }
 pub data OutOfTurn {}
 
 pub fn Survey.new(policy: Policy) -> Survey {
-  var survey = Survey { policy }
-  survey.add_folder(none, "")
+  var survey = Survey { policy, nodes: [Node { parent: none, name: "" }] }
+  survey.fresh.push(Piece { place: FolderId.at(survey.nodes, 0), work: :list })
   survey
-}
-
-fn Survey.add_folder(edit self, parent: FolderId?, name: Str) {
-  @nodes.push(Node { parent, name })
-  @fresh.push(Piece { place: FolderId.at(@nodes, @nodes.size - 1), work: :list })
 }
 
 fn Survey.route_to(self, place: FolderId) -> List<FolderId> {
@@ -133,8 +151,12 @@ pub fn Survey.record(edit self, edit assignment: Assignment, progress: Progress)
 
 fn Survey.record_answer(edit self, place: FolderId, name: Text, answer: Answer) {
   is_first = @nodes[place].folder.examined(name, answer, @next_job)
+  if is_first and answer is :facts(facts) and facts.kind == :folder {
+    @nodes.push(Node { parent: place, name })
+    @fresh.push(Piece { place: FolderId.at(@nodes, @nodes.size - 1), work: :list })
+  }
+
   @release_held(place)
-  if is_first and answer is :facts(facts) and facts.kind == :folder { @add_folder(place, name) }
 }
 
 // Ends a job that won't finish, and queues what it left. Returns the step that's to blame, which is
