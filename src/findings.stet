@@ -27,6 +27,17 @@ spec fn is_fully_surveyed(folder: Folder) -> Bool {
 pub fn Findings.of(survey: Survey) -> Findings {
   claim result.is_complete() == every node in survey.nodes { is_fully_surveyed(node.folder) }
 
+  // No folder's gap is dropped on the way.
+  claim every id: FolderId {
+    if Int(id) < survey.nodes.size {
+      every gap in gaps_in(survey.nodes[id].folder) {
+        any named in result.gaps {
+          named.missing == gap.missing and named.path == survey.path_of(id) + gap.path
+        }
+      }
+    }
+  }
+
   // The grand totals are the sums of the folders' own.
   spec own = survey.nodes.map(node => node.folder.ledger.totals)
   claim result.totals.files == own.sum(totals => totals.files)
@@ -59,17 +70,26 @@ pub fn Findings.is_complete(self) -> Bool { @gaps.is_empty() }
 fn gaps_in(folder: Folder) -> List<Gap> {
   claim result.is_empty() == is_fully_surveyed(folder)
 
-  var gaps = List<Gap>(), untried: Size = 0
+  // Each thing that the folder lacks has a gap of its own kind.
+  claim folder.ledger.is_fully_listed or result.has(Gap { path: [], missing: :listing })
+  claim every name, _ in folder.refusals { result.has(Gap { path: [name], missing: :entry }) }
+  claim every name in folder.ledger.waiting {
+    if folder.suspects.has(name) { result.has(Gap { path: [name], missing: :entry }) }
+  }
+
+  spec never_tried = folder.ledger.waiting.count(name => not folder.suspects.has(name))
+  claim never_tried == 0 or any gap in result {
+    gap.path.is_empty() and gap.missing is :untried(count) and count == never_tried
+  }
+
+  var gaps = List<Gap>()
   if not folder.ledger.is_fully_listed { gaps.push(Gap { path: [], missing: :listing }) }
   for name, _ in folder.refusals { gaps.push(Gap { path: [name], missing: :entry }) }
   for name in folder.ledger.waiting {
-    if folder.suspects.has(name) {
-      gaps.push(Gap { path: [name], missing: :entry })
-    } else {
-      untried += 1
-    }
+    if folder.suspects.has(name) { gaps.push(Gap { path: [name], missing: :entry }) }
   }
 
+  untried = folder.ledger.waiting.count(name => not folder.suspects.has(name))
   if untried > 0 { gaps.push(Gap { path: [], missing: :untried(untried) }) }
   gaps
 }
