@@ -31,6 +31,7 @@ pub type Folder {
   first_job_after_answer: Int = 0,
 }
   claim @stall_run <= @suspects.size
+  claim every name, _ in @suspects { @ledger.has_seen(name) }
 
   // The run is made of different entries, which have all stalled and never answered.
   claim @stall_run == @names_in_run.size
@@ -73,14 +74,32 @@ pub fn Folder.found(edit self, names: [Text]) -> List<Names> {
     @most_listings_left(retries) == (old self).most_listings_left(retries)
   }
 
+  // Every name is taken in, and each new one is handed on.
+  claim every name in names { @ledger.has_seen(name) }
+  claim every name in @ledger.waiting {
+    (old @ledger).waiting.has(name)
+      or (not @suspects.has(name) and any piece in result { piece.has(name) })
+  }
+
   var new_names = List<Text>()
   for name in names {
+    invariant every other in @ledger.waiting {
+      (old @ledger).waiting.has(other) or (not @suspects.has(other) and new_names.has(other))
+    }
+
     if @ledger.list(name) { new_names.push(name) }
   }
 
   if not new_names.is_empty() and @listing.causes.size < max_forgiven_failures { @listing.renew() }
   var pieces = List<Names>()
-  for piece in new_names.chunks(names_per_job) { pieces.push(copy piece) }
+  for piece in new_names.chunks(names_per_job) {
+    invariant every name in new_names {
+      (any done in pieces { done.has(name) }) or any left in _rest.remaining() { left.has(name) }
+    }
+
+    pieces.push(copy piece)
+  }
+
   pieces
 }
 
@@ -144,6 +163,8 @@ pub fn Folder.failed_to_examine(
   setback: Setback,
   retries: Size,
 ) -> List<Names> {
+  require @ledger.waiting.has(suspect)
+
   // Every sibling is handed on, and never behind the suspect.
   claim every sibling in siblings {
     any piece in result { piece.has(sibling) }
@@ -180,8 +201,7 @@ pub fn Folder.failed_to_examine(
   if middle > 0 { pieces.push(copy siblings[..middle]) }
   if middle < siblings.size { pieces.push(copy siblings[middle..]) }
 
-  is_first_try = @ledger.waiting.has(suspect) and not @suspects.has(suspect)
-  if is_first_try and setback.job >= @first_job_after_answer {
+  if setback.job >= @first_job_after_answer and not @suspects.has(suspect) {
     @stall_run += 1
     @names_in_run = proof_only(@names_in_run + [suspect])
   }

@@ -2,6 +2,7 @@ fn stall_of(job: Int) -> Setback { Setback { cause: :stalled, job, next_job: job
 
 test "a stalled entry is retried alone, and its siblings in halves" {
   var folder = Folder.new()
+  _ = folder.found(["a", "b", "c", "d"])
   expect folder.failed_to_examine("a", ["b", "c", "d"], stall_of(0), retries: 1)
     == [["b"], ["c", "d"], ["a"]]
   expect folder.failed_to_examine("a", [], stall_of(1), retries: 1).is_empty()

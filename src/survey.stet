@@ -1,13 +1,20 @@
 // The state of a whole survey: it hands out jobs, takes in their progress, and works out which step
 // is to blame when one is abandoned. It knows nothing of processes or of time.
+part duties
+
 import ./folder { Folder, Policy }
-import ./protocol { Answer, Job, Progress, Work }
+import ./protocol { Answer, Job, Names, Progress, Work }
 import ./tries { Cause, Setback }
 
 pub type FolderId = index of Survey.nodes
 
 // The top of the tree has no parent, and an empty name.
-pub data Node { parent: FolderId?, name: Text, folder: Folder = Folder.new() }
+pub data Node {
+  parent: FolderId?,
+  name: Text,
+  folder: Folder = Folder.new(),
+  ancestors: ProofOnly<List<FolderId>> = proof_only([]),  // from the top down
+}
 
 data Piece { place: FolderId, work: Work }
 
@@ -47,6 +54,14 @@ pub type Survey {
     }
   }
 
+  claim every node in @nodes {
+    if node.parent is some(parent) {
+      Int(parent) < @nodes.size and node.ancestors == @nodes[parent].ancestors + [parent]
+    } else {
+      node.ancestors.is_empty()
+    }
+  }
+
 // A job that has been handed out, and how far it has got.
 pub type Assignment {
   pub readonly job: Job,
@@ -55,6 +70,7 @@ pub type Assignment {
   opened: Size = 0,
   answered: Size = 0,
 }
+  claim @route.size > 0 and (@opened >= @route.size or @answered == 0)
 
 pub type Action = open | list | examine
 
@@ -65,14 +81,22 @@ pub data Step { action: Action, path: List<Text> }
 pub data OutOfTurn {}
 
 pub fn Survey.new(policy: Policy) -> Survey {
+  claim every duty: Duty { not result.is_loose(duty) }
+
   var survey = Survey { policy, nodes: [Node { parent: none, name: "" }] }
   survey.fresh.push(Piece { place: FolderId.at(survey.nodes, 0), work: :list })
   survey
 }
 
 fn Survey.route_to(self, place: FolderId) -> List<FolderId> {
+  require Int(place) < @nodes.size
+  claim result == @nodes[place].ancestors + [place]
+
   var route: List<FolderId> = [place], at = place
   while @nodes[at].parent is some(parent) {
+    invariant Int(at) < @nodes.size
+    invariant @nodes[at].ancestors + route.reversed() == @nodes[place].ancestors + [place]
+
     route.push(parent)
     at = parent
   }
@@ -86,7 +110,19 @@ pub fn Survey.path_of(self, place: FolderId) -> List<Text> {
 
 // Returns none if there's nothing to hand out. The survey is over once no job is running either.
 pub fn Survey.assign(edit self) -> Assignment? {
+  claim every duty: Duty {
+    if @is_loose(duty) {
+      (old self).is_loose(duty) or (result is some(job) and job.covers(duty))
+    }
+  }
+
+  claim if result is none { @fresh.is_empty() and @leftovers.is_empty() }
+
   while (@fresh.pop() else @leftovers.pop_front()) is some(piece) {
+    invariant every duty: Duty {
+      if @is_loose(duty) { (old self).is_loose(duty) }
+    }
+
     route = @route_to(piece.place)
     if @obstacle(piece, route) is some(given_up) {
       @held.get_or_insert(given_up, []).push(piece)
@@ -105,6 +141,14 @@ pub fn Survey.assign(edit self) -> Assignment? {
 // the way that won't open. A suspect is always alone in its piece, so the first name speaks for
 // all.
 fn Survey.obstacle(self, piece: Piece, route: [FolderId]) -> FolderId? {
+  claim if result is some(gate)
+      and Int(piece.place) < @nodes.size
+      and route == @nodes[piece.place].ancestors + [piece.place] {
+    every duty: Duty {
+      if piece.covers(duty) and @owes(duty) { @may_hold(gate, duty) }
+    }
+  }
+
   if piece.work is :examine(names)
       and @nodes[piece.place].folder.holds_back(names[0], @policy.branch_after) {
     return piece.place
@@ -114,11 +158,52 @@ fn Survey.obstacle(self, piece: Piece, route: [FolderId]) -> FolderId? {
 }
 
 fn Survey.release_held(edit self, place: FolderId) {
-  for piece in take (@held.swap_remove(place) else return) { @leftovers.push_back(piece) }
+  claim every duty: Duty {
+    if (old self).is_queued(duty) or (old self).holds(place, duty) { @is_queued(duty) }
+  }
+
+  claim every gate: FolderId { gate == place or @held.get(gate) == (old @held).get(gate) }
+
+  pieces = @held.swap_remove(place) else return
+  spec released = pieces
+  for at, piece in take pieces {
+    invariant every duty: Duty {
+      if (old self).is_queued(duty) or any i in 0..at { released[i].covers(duty) } {
+        @is_queued(duty)
+      }
+    }
+
+    @leftovers.push_back(piece)
+  }
+}
+
+fn Survey.queue_fresh(edit self, place: FolderId, take pieces: List<Names>) {
+  claim every duty: Duty {
+    if (old self).is_queued(duty) or are_covering(old pieces, place, duty) { @is_queued(duty) }
+  }
+
+  for piece in take pieces { @fresh.push(Piece { place, work: :examine(piece) }) }
+}
+
+fn Survey.queue_leftovers(edit self, place: FolderId, pieces: [Names]) {
+  claim every duty: Duty {
+    if (old self).is_queued(duty) or are_covering(pieces, place, duty) { @is_queued(duty) }
+  }
+
+  for piece in pieces { @leftovers.push_back(Piece { place, work: :examine(piece) }) }
 }
 
 // Takes in one report, and says whether that was the job's last.
 pub fn Survey.record(edit self, edit assignment: Assignment, progress: Progress) -> Bool {
+  claim if succeeds {
+    every duty: Duty {
+      if @is_loose(duty) {
+        (not result and assignment.covers(duty))
+          or ((old self).is_loose(duty) and not (old assignment).covers(duty))
+      }
+    }
+  }
+
   place = assignment.place()
   match (assignment.action(), progress) {
     (_, :failed(reason)) => {
@@ -133,7 +218,7 @@ pub fn Survey.record(edit self, edit assignment: Assignment, progress: Progress)
     }
     (:list, :found(names)) => {
       pieces = @nodes[place].folder.found(names)
-      for piece in take pieces { @fresh.push(Piece { place, work: :examine(piece) }) }
+      @queue_fresh(place, pieces)
       false
     }
     (:list, :listed) => {
@@ -150,9 +235,19 @@ pub fn Survey.record(edit self, edit assignment: Assignment, progress: Progress)
 }
 
 fn Survey.record_answer(edit self, place: FolderId, name: Text, answer: Answer) {
+  claim not @nodes[place].folder.ledger.waiting.has(name)
+  claim every duty: Duty {
+    if @is_loose(duty) { (old self).is_loose(duty) }
+  }
+
   is_first = @nodes[place].folder.examined(name, answer, @next_job)
   if is_first and answer is :facts(facts) and facts.kind == :folder {
-    @nodes.push(Node { parent: place, name })
+    @nodes.push(Node {
+      parent: place,
+      name,
+      ancestors: proof_only(@nodes[place].ancestors + [place]),
+    })
+
     @fresh.push(Piece { place: FolderId.at(@nodes, @nodes.size - 1), work: :list })
   }
 
@@ -162,6 +257,10 @@ fn Survey.record_answer(edit self, place: FolderId, name: Text, answer: Answer) 
 // Ends a job that won't finish, and queues what it left. Returns the step that's to blame, which is
 // the only one that loses a retry.
 pub fn Survey.abandon(edit self, assignment: Assignment, cause: Cause) -> Step {
+  claim every duty: Duty {
+    if @is_loose(duty) { (old self).is_loose(duty) and not assignment.covers(duty) }
+  }
+
   setback = Setback { cause, job: assignment.number, next_job: @next_job }
   place = assignment.place()
   var path = @path_of(place)
@@ -177,7 +276,7 @@ pub fn Survey.abandon(edit self, assignment: Assignment, cause: Cause) -> Step {
     :examine => {
       names = assignment.unanswered()
       pieces = at_fault.failed_to_examine(names[0], names[1..], setback, @policy.retries)
-      for piece in pieces { @leftovers.push_back(Piece { place, work: :examine(piece) }) }
+      @queue_leftovers(place, pieces)
       path.push(names[0])
     }
   }
