@@ -72,3 +72,41 @@ spec fn Survey.is_held(self, duty: Duty) -> Bool {
 pub spec fn Survey.is_loose(self, duty: Duty) -> Bool {
   @owes(duty) and not @is_queued(duty) and not @is_held(duty)
 }
+
+pub spec fn Survey.has_nothing_queued(self) -> Bool { @fresh.is_empty() and @leftovers.is_empty() }
+
+// Whether every folder has either had all the tries that it's owed, or can't be reached because it
+// or one above it has had all its tries at opening.
+pub spec fn Survey.is_exhausted(self) -> Bool {
+  every place: FolderId {
+    Int(place) >= @nodes.size
+      or @nodes[place].folder.is_exhausted(@policy)
+      or any gate: FolderId { @shuts_out(gate, place) }
+  }
+}
+
+pub proof fn nothing_left_is_exhausted(survey: Survey) {
+  require survey.has_nothing_queued()
+  require every duty: Duty { not survey.is_loose(duty) }
+  claim survey.is_exhausted()
+
+  prove every place: FolderId {
+    if Int(place) < survey.nodes.size and not any gate: FolderId { survey.shuts_out(gate, place) } {
+      survey.nodes[place].folder.is_exhausted(survey.policy)
+    }
+  } by {
+    spec here = survey.nodes[place].folder
+    prove not survey.is_loose(Duty { place, chore: :list })
+    prove every name in here.ledger.waiting {
+      if here.suspects.has(name) { here.tries_left_for(name, survey.policy.retries) <= 0 }
+    } by {
+      prove not survey.is_loose(Duty { place, chore: :retry(name) })
+    }
+
+    prove every name in here.ledger.waiting {
+      if not here.suspects.has(name) { here.stall_run >= survey.policy.branch_after }
+    } by {
+      prove not survey.is_loose(Duty { place, chore: :first_try(name) })
+    }
+  }
+}

@@ -102,13 +102,7 @@ spec fn has_had_its_retries(folder: Folder, policy: Policy, spot: Spot) -> Bool 
     :step(:examine, _) => spot.path.size == 1
       and (folder.refusals.has(spot.path[0])
         or folder.tries_left_for(spot.path[0], policy.retries) <= 0)
-    :slow_branch(_, _) => every name in folder.ledger.waiting {
-      if folder.suspects.has(name) {
-        folder.tries_left_for(name, policy.retries) <= 0
-      } else {
-        folder.is_dead(policy)
-      }
-    }
+    :slow_branch(_, _) => folder.has_tried_its_entries(policy)
   }
 }
 

@@ -27,7 +27,7 @@ pub type Folder {
   // stalled. Jobs from before that answer don't count, or bad entries that are scattered among
   // good ones would look like a run whenever their helpers timed out together.
   pub readonly stall_run: Size = 0,
-  pub readonly names_in_run: ProofOnly<List<Text>> = proof_only([]),
+  names_in_run: ProofOnly<List<Text>> = proof_only([]),
   first_job_after_answer: Int = 0,
 }
   claim @stall_run <= @suspects.size
@@ -53,9 +53,21 @@ pub spec fn Folder.tries_left_for(self, name: Text, retries: Int) -> Int {
 }
 
 // Enough entries have stalled in a row, and have had all their retries, to give up the rest.
-pub spec fn Folder.is_dead(self, policy: Policy) -> Bool {
+spec fn Folder.is_dead(self, policy: Policy) -> Bool {
   @names_in_run.size >= policy.branch_after
     and every name in @names_in_run { @tries_left_for(name, policy.retries) <= 0 }
+}
+
+// Whether each entry that has no answer has had all its tries, or was never tried because the
+// folder is dead.
+pub spec fn Folder.has_tried_its_entries(self, policy: Policy) -> Bool {
+  every name in @ledger.waiting {
+    if @suspects.has(name) { @tries_left_for(name, policy.retries) <= 0 } else { @is_dead(policy) }
+  }
+}
+
+pub spec fn Folder.is_exhausted(self, policy: Policy) -> Bool {
+  (@ledger.is_fully_listed or @listing.left(policy.retries) <= 0) and @has_tried_its_entries(policy)
 }
 
 // The most tries that the listing can still get, whatever it finds.

@@ -46,14 +46,15 @@ fn run_survey(options: Options) -> Outcome {
   top = options.folder.text()
   var survey = Survey.new(Policy { retries: options.retries, branch_after: options.branch_after })
   var pool = Pool.new(options.helpers, options.timeout, Rehearsal.new(options.stall))
-  pool.run(options.folder.path(), edit survey, notice => say(report.describe_notice(top, notice)))
+  ending =
+    pool.run(options.folder.path(), edit survey, notice => say(report.describe_notice(top, notice)))
   for rule in pool.rehearsal.unused_rules() { say("--stall {rule} matched nothing") }
 
   findings = Findings.of(survey)
   text = report.write(top, findings, is_rehearsal: not options.stall.is_empty())
   tasks.uncanceled(forever, () => io.write_stdout(text))
   if findings.is_complete() { return :complete }
-  if pool.can_start_helpers() { :incomplete } else { :broke_down }
+  if ending == :no_helper_starts { :broke_down } else { :incomplete }
 }
 
 fn main() -> u8 {

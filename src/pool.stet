@@ -6,7 +6,7 @@ import system
 import tasks
 import ./protocol { Job, Message }
 import ./rehearsal { Rehearsal }
-import ./survey { Assignment, OutOfTurn, Step, Survey }
+import ./survey { Assignment, Duty, OutOfTurn, Step, Survey, nothing_left_is_exhausted }
 import ./tries { Cause }
 
 // A helper that's slow to start says nothing about the tree, so it isn't held to a short timeout.
@@ -29,6 +29,25 @@ pub type Pool {
   next_key: Int = 0,
   notices: Deque<Notice> = Deque(),
 }
+  // A replacement never gets an abandoned helper's key.
+  claim every key, _ in @helpers { key < @next_key }
+  claim every method {
+    @next_key >= old @next_key
+      and every key, _ in @helpers { (old @helpers).has(key) or key >= old @next_key }
+  }
+
+spec fn State.covers(self, duty: Duty) -> Bool {
+  self is :busy(assignment) and assignment.covers(duty)
+}
+
+// Whatever the survey owes, and isn't keeping itself, is in the job of a helper that's still heard.
+spec fn Pool.has_lost_nothing(self, survey: Survey) -> Bool {
+  every duty: Duty {
+    if survey.is_loose(duty) {
+      any _, helper in @helpers { helper.state.covers(duty) }
+    }
+  }
+}
 
 // What the operator is told while the survey runs.
 pub type Notice =
@@ -40,23 +59,39 @@ pub fn Pool.new(size: Int, timeout: Duration, take rehearsal: Rehearsal) -> Pool
   Pool { size, timeout, rehearsal }
 }
 
-pub fn Pool.can_start_helpers(self) -> Bool { @size > 0 }
+pub type Ending = finished | canceled | no_helper_starts
 
 // Works until the survey is over, the task is canceled or no helper will start.
-pub fn Pool.run(edit self, top: Path, edit survey: Survey, notify: fn(Notice)) {
-  while @can_start_helpers() and not tasks.is_canceled() {
+pub fn Pool.run(edit self, top: Path, edit survey: Survey, notify: fn(Notice)) -> Ending {
+  proved require @has_lost_nothing(survey)
+
+  // A survey that runs to its end has given nothing up before its retries.
+  claim if succeeds and result == :finished { survey.is_exhausted() }
+
+  while @size > 0 and not tasks.is_canceled() {
+    invariant @has_lost_nothing(survey)
+
     while @helpers.size < @size { @start_helper(top) }
     @hand_out_jobs(edit survey)
-    if @is_out_of_work() { return }
+    if @is_out_of_work() {
+      proof nothing_left_is_exhausted(survey)
+      return :finished
+    }
 
     @listen()
     while @processes.next() is some(event) { @handle(event, edit survey) }
     for key in @silent_helpers() { @abandon(key, :timed_out, edit survey) }
     while @notices.pop_front() is some(notice) { notify(notice) }
   }
+
+  if @size > 0 { :canceled } else { :no_helper_starts }
 }
 
 fn Pool.start_helper(edit self, top: Path) {
+  claim every key, helper in old @helpers {
+    @helpers.get(key) is some(kept) and identical(kept, helper)
+  }
+
   // It shares none of our streams, since a helper that can't be killed would hold a pipeline open.
   options = exec.Start {
     input: :pipe,
@@ -75,7 +110,12 @@ fn Pool.start_helper(edit self, top: Path) {
 }
 
 fn Pool.hand_out_jobs(edit self, edit survey: Survey) {
+  claim if (old self).has_lost_nothing(old survey) { @has_lost_nothing(survey) }
+  claim survey.has_nothing_queued() or every _, helper in @helpers { helper.state is not :idle }
+
   for key, edit helper in @helpers {
+    invariant every other, served in @helpers { _rest.has(other) or served.state is not :idle }
+
     if helper.state is not :idle { continue }
     assignment = survey.assign() else return
     job = Job { ..assignment.job, stall_at: @rehearsal.next_stall(assignment.job) }
@@ -96,6 +136,10 @@ fn Pool.is_out_of_work(self) -> Bool {
 // Waits for news, for at most a slice of the timeout. No more than that slice counts as silence, so
 // the helpers aren't blamed if it's this process that was held up, as by Ctrl-Z.
 fn Pool.listen(edit self) {
+  claim every key, helper in old @helpers {
+    @helpers.get(key) is some(kept) and kept.state == helper.state
+  }
+
   slice = max(@timeout / 10, 1ms)
   began = Clock.monotonic()
   tasks.limit_waits(slice, () => @processes.wait())
@@ -116,6 +160,8 @@ fn Helper.is_overdue(self, timeout: Duration) -> Bool {
 }
 
 fn Pool.handle(edit self, take event: Event<Int>, edit survey: Survey) {
+  claim if succeeds and (old self).has_lost_nothing(old survey) { @has_lost_nothing(survey) }
+
   // Nothing that an abandoned helper says or does reaches the survey.
   claim if old event is :output(key, _) | :exited(key, _) and not (old @helpers).has(key) {
     identical(survey, old survey) and identical(@helpers, old @helpers)
@@ -138,6 +184,14 @@ fn Pool.handle(edit self, take event: Event<Int>, edit survey: Survey) {
 }
 
 fn Helper.hear(edit self, take bytes: List<u8>, edit survey: Survey) {
+  claim if succeeds {
+    every duty: Duty {
+      if survey.is_loose(duty) {
+        @state.covers(duty) or ((old survey).is_loose(duty) and not (old @state).covers(duty))
+      }
+    }
+  }
+
   while @lines.next_from_buffer(edit bytes, false) {
     match Message.parse(@lines.line()) {
       :ready => if @state is :starting { @state = :idle } else { fail OutOfTurn {} }
@@ -155,6 +209,7 @@ fn Helper.hear(edit self, take bytes: List<u8>, edit survey: Survey) {
 
 fn Pool.abandon(edit self, key: Int, ending: exec.ExitStatus, edit survey: Survey) {
   claim not @helpers.has(key)
+  claim if (old self).has_lost_nothing(old survey) { @has_lost_nothing(survey) }
 
   helper = @helpers.swap_remove(key) else return
   @processes.stop(key)

@@ -116,7 +116,7 @@ pub fn Survey.assign(edit self) -> Assignment? {
     }
   }
 
-  claim if result is none { @fresh.is_empty() and @leftovers.is_empty() }
+  claim if result is none { @has_nothing_queued() }
 
   while (@fresh.pop() else @leftovers.pop_front()) is some(piece) {
     invariant every duty: Duty {
