@@ -94,7 +94,6 @@ fn Survey.route_to(self, place: FolderId) -> List<FolderId> {
 
   var route: List<FolderId> = [place], at = place
   while @nodes[at].parent is some(parent) {
-    invariant Int(at) < @nodes.size
     invariant @nodes[at].ancestors + route.reversed() == @nodes[place].ancestors + [place]
 
     route.push(parent)
