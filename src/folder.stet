@@ -229,7 +229,7 @@ pub fn Folder.failed_to_examine(
 pub fn Folder.holds_back(self, name: Text, branch_after: BranchLimit) -> Bool {
   claim if result { @suspects.size >= branch_after and not @suspects.has(name) }
   claim if @suspects.size <= 1 { not result }
-  claim if result { @names_in_run.size >= branch_after }
+  claim result == (@names_in_run.size >= branch_after and not @suspects.has(name))
 
   @stall_run >= branch_after and not @suspects.has(name)
 }

@@ -66,7 +66,7 @@ def an_entry_that_fails_is_named_and_not_counted():
 def a_job_may_outlast_the_timeout_if_each_call_returns():
     run = survey_with(ASK, "delay_enter=500ms", *ENTRIES, survey="top --timeout=3s --retries=0")
     expect(run, 0, [], "Complete: 9 entries counted.")
-    assert Path("trace").read_text().count("DELAYED") >= 7
+    assert Path("trace").read_text().count("DELAYED") == len(ENTRIES)
 
 
 def a_folder_that_will_not_open_is_given_up_after_its_retries():
