@@ -7,7 +7,7 @@ import subprocess
 import sys
 from pathlib import Path
 
-ASK, OPEN, LIST = "%%stat", "openat2", "getdents64"
+ASK, OPEN, LIST, CLOSE = "%%stat", "openat2", "getdents64", "close"
 HANG = "delay_enter=3600s"
 
 
@@ -93,6 +93,16 @@ def names_that_each_replacement_lists_again_count_once():
     )
 
 
+def a_close_that_hangs_is_blamed_on_its_folder_and_loses_no_answer():
+    expect(
+        survey_with(CLOSE, HANG, "top/sub", survey="top --timeout=2s --retries=1"),
+        0,
+        ["survey: top/sub: closing stalled"] * 2,
+        "sub closing stalled 2 times; nothing lost",
+        "Complete: 9 entries counted.",
+    )
+
+
 def only_helpers_touch_the_tree():
     # The compiler checks our own code for this, but not the runtime that starts it.
     expect(strace("--trace=%file", survey="top"), 0, [], "Complete: 9 entries counted.")
@@ -118,4 +128,5 @@ an_entry_that_fails_is_named_and_not_counted()
 a_job_may_outlast_the_timeout_if_each_call_returns()
 a_folder_that_will_not_open_is_given_up_after_its_retries()
 names_that_each_replacement_lists_again_count_once()
+a_close_that_hangs_is_blamed_on_its_folder_and_loses_no_answer()
 only_helpers_touch_the_tree()
