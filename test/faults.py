@@ -1,21 +1,27 @@
 #!/usr/bin/env python3
 """Makes the built program's real system calls hang, crawl and fail, by way of strace."""
 import os
+import re
 import shutil
 import signal
 import subprocess
 import sys
+from collections import Counter
+from concurrent.futures import ThreadPoolExecutor
 from pathlib import Path
 
 ASK, OPEN, LIST, CLOSE = "%%stat", "openat2", "getdents64", "close"
 HANG = "delay_enter=3600s"
 
 
-def strace(*options, survey):
-    """Runs a survey under strace, and returns its exit code, report and notices."""
+def strace(*options, survey, tag=""):
+    """Runs a survey under strace, and returns its exit code, report and notices.
+
+    Runs that overlap each need a tag, which keeps their files apart.
+    """
     # With -D the surveyor is our own child, so it's seen to end while its helpers still hang.
-    command = ["strace", "-D", "-f", "-qq", "-o", "trace", *options, os.environ["PROGRAM"], *survey.split()]
-    with open("report", "w") as report, open("notices", "w") as notices:
+    command = ["strace", "-D", "-f", "-qq", "-o", f"trace{tag}", *options, os.environ["PROGRAM"], *survey.split()]
+    with open(f"report{tag}", "w") as report, open(f"notices{tag}", "w") as notices:
         surveyor = subprocess.Popen(command, stdout=report, stderr=notices, start_new_session=True)
     try:
         exit_code = surveyor.wait(timeout=60)
@@ -24,8 +30,8 @@ def strace(*options, survey):
             os.killpg(surveyor.pid, signal.SIGKILL)  # This ends strace, which lets the helpers die.
         except ProcessLookupError:
             pass
-    lines = Path("notices").read_text().splitlines()
-    rows = [" ".join(line.split()) for line in Path("report").read_text().splitlines()]
+    lines = Path(f"notices{tag}").read_text().splitlines()
+    rows = [" ".join(line.split()) for line in Path(f"report{tag}").read_text().splitlines()]
     return exit_code, rows, [line for line in lines if not line.startswith("strace: ")]
 
 
@@ -93,6 +99,32 @@ def names_that_each_replacement_lists_again_count_once():
     )
 
 
+def whichever_call_hangs_the_blame_goes_to_what_it_was_about():
+    # The calls are taken from a trace, so this covers any that the helper or its runtime makes.
+    os.makedirs("small/a/b")
+    for name in ["small/a/x", "small/a/b/y"]:
+        Path(name).touch()
+    paths = [f"--trace-path={name}" for name in ["small/.", "small/a", "small/a/b"]]
+    survey = "small --helpers=1 --timeout=2s --retries=0"
+    expect(strace("--decode-fds=path", *paths, survey=survey), 0, [], "Complete: 4 entries counted.")
+
+    calls, counts = [], Counter()
+    pattern = r'^\d+ +(\w+)\(\w+<([^>]*)>(?:, "([^"]*)")?'
+    for call, folder, name in re.findall(pattern, Path("trace").read_text(), re.M):
+        counts[call] += 1
+        calls.append((call, counts[call], os.path.relpath(Path(folder, name))))
+    assert {subject for _, _, subject in calls} == {"small", *map(str, Path("small").rglob("*"))}, calls
+
+    def first_blamed(call, number):
+        notices = strace(*paths, f"--inject={call}:{HANG}:when={number}", survey=survey, tag=f"-{call}-{number}")[2]
+        return notices[0].split(": ")[1] if notices else None
+
+    with ThreadPoolExecutor(16) as threads:
+        blamed = list(threads.map(lambda case: first_blamed(*case[:2]), calls))
+    mistakes = [(*case, culprit) for case, culprit in zip(calls, blamed) if culprit != case[2]]
+    assert not mistakes, (f"{len(mistakes)} of {len(calls)} calls", mistakes)
+
+
 def a_close_that_hangs_is_blamed_on_its_folder_and_loses_no_answer():
     expect(
         survey_with(CLOSE, HANG, "top/sub", survey="top --timeout=2s --retries=1"),
@@ -128,5 +160,6 @@ an_entry_that_fails_is_named_and_not_counted()
 a_job_may_outlast_the_timeout_if_each_call_returns()
 a_folder_that_will_not_open_is_given_up_after_its_retries()
 names_that_each_replacement_lists_again_count_once()
+whichever_call_hangs_the_blame_goes_to_what_it_was_about()
 a_close_that_hangs_is_blamed_on_its_folder_and_loses_no_answer()
 only_helpers_touch_the_tree()
