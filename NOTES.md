@@ -19,6 +19,7 @@
 - An error in opening or listing a folder is retried like a stall, and so is a step whose helper dies. A surveyed folder that's missing is unsurveyed, with exit code 1.
 - An error in asking about an entry is its answer, and isn't retried. The entry is named as unsurveyed, even if it was just removed since it was listed.
 - A folder gets its retries afresh whenever it opens, and a listing whenever it finds new names, until it has failed 100 times. Helpers that stall on one folder together use up one try.
+- Closing a folder is a step of its own. A stall there after a job's work is shown as "nothing lost", and isn't retried. One on the way to a subfolder is retried like an opening, and if it's given up, so is the work in the subfolders. An error in closing is only passed on to standard error.
 - Retries are handed out only when no fresh work is waiting.
 - The map calls a folder a slow branch if its untried entries were held back, or if at least two entries stalled and they're more than half of those tried. Other stalled entries are shown by themselves.
 - A helper has 30 seconds to start, or the timeout if that's longer. Each one that doesn't start leaves the survey with one fewer, and with none left it reports what it has.

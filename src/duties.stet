@@ -37,15 +37,19 @@ spec fn are_covering(pieces: [Names], place: FolderId, duty: Duty) -> Bool {
 }
 
 pub spec fn Assignment.covers(self, duty: Duty) -> Bool {
-  @route.last() == duty.place and has_chore(@job.work, @answered, duty.chore)
+  @stage != :finishing
+    and @route.last() == duty.place
+    and has_chore(@job.work, @answered, duty.chore)
 }
 
-// Whether `gate` is this folder or one above it, and has had all its tries at opening.
+// Whether `gate` is this folder or one above it, and has had all its tries at opening, or is above
+// it and has had all its tries at closing.
 spec fn Survey.shuts_out(self, gate: FolderId, place: FolderId) -> Bool {
   Int(gate) < @nodes.size
     and Int(place) < @nodes.size
     and (gate == place or @nodes[place].ancestors.has(gate))
-    and @nodes[gate].folder.opening.left(@policy.retries) <= 0
+    and (@nodes[gate].folder.opening.left(@policy.retries) <= 0
+      or (gate != place and @nodes[gate].folder.closing.left(@policy.retries) <= 0))
 }
 
 spec fn Survey.may_hold(self, gate: FolderId, duty: Duty) -> Bool {
@@ -75,8 +79,7 @@ pub spec fn Survey.is_loose(self, duty: Duty) -> Bool {
 
 pub spec fn Survey.has_nothing_queued(self) -> Bool { @fresh.is_empty() and @leftovers.is_empty() }
 
-// Whether every folder has either had all the tries that it's owed, or can't be reached because it
-// or one above it has had all its tries at opening.
+// Whether every folder has either had all the tries that it's owed, or is shut out.
 pub spec fn Survey.is_exhausted(self) -> Bool {
   every place: FolderId {
     Int(place) >= @nodes.size

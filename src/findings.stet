@@ -10,7 +10,7 @@ pub data Findings { totals: Totals = Totals {}, spots: List<Spot> = [], gaps: Li
 pub data Spot { path: List<Text>, trouble: Trouble, fate: Fate }
 
 pub type Trouble = step(Action, List<Cause>) | slow_branch(stalled: Int, tried: Int)
-pub type Fate = recovered | given_up | unresolved
+pub type Fate = recovered | harmless | given_up | unresolved
 
 // Something that the totals leave out.
 pub data Gap { path: List<Text>, missing: Missing }
@@ -99,6 +99,7 @@ spec fn has_had_its_retries(folder: Folder, policy: Policy, spot: Spot) -> Bool 
   match spot.trouble {
     :step(:open, _) => folder.opening.left(policy.retries) <= 0
     :step(:list, _) => folder.listing.left(policy.retries) <= 0
+    :step(:close, _) => folder.closing.left(policy.retries) <= 0
     :step(:examine, _) => spot.path.size == 1
       and (folder.refusals.has(spot.path[0])
         or folder.tries_left_for(spot.path[0], policy.retries) <= 0)
@@ -120,6 +121,14 @@ fn spots_in(folder: Folder, policy: Policy) -> List<Spot> {
 
   if not folder.listing.causes.is_empty() {
     spots.push(spot_of([], :list, folder.listing, folder.ledger.is_fully_listed, retries))
+  }
+
+  if not folder.closing.causes.is_empty() {
+    // A close that holds up no work isn't retried, so it can't be said to have recovered.
+    spot = spot_of([], :close, folder.closing, has_recovered: false, retries: retries)
+    spots.push(
+      if folder.closing.failed_in_a_row == 0 { Spot { ..spot, fate: :harmless } } else { spot }
+    )
   }
 
   if slow_branch(folder, policy) is some(spot) { spots.push(spot) }

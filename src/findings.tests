@@ -77,7 +77,13 @@ test "the findings are exactly what the faults allow" (
   retries: Few,
   more_helpers: Few,
 ) {
-  var tree = Tree.grow(seeds)
+  // What a failed close costs depends on which job meets it, so the tests below judge those.
+  var tree = Tree.grow(seeds.map(seed => if seed.fault?.action == :close {
+    Seed { ..seed, fault: none }
+  } else {
+    seed
+  }))
+
   findings = tree.run_survey(Policy { retries, branch_after: seeds.size + 2 }, 1 + more_helpers)
 
   listed = tree.entries[1..].filter(entry => tree.can_list(entry.path, retries))
@@ -137,7 +143,7 @@ fn expect_true_to(history: History, tree: Tree, findings: Findings, policy: Poli
     } else {
       expect causes == history.causes(step)
       expect spot.fate != :given_up or history.tries_in_vain(step) >= 1 + policy.retries
-      expect action == :open or history.tries_in_vain(step) <= 1 + policy.retries
+      expect action is :open | :close or history.tries_in_vain(step) <= 1 + policy.retries
     }
   }
 }
@@ -167,6 +173,9 @@ fn Gap.is_allowed(self, history: History, policy: Policy) -> Bool {
   openings = if @missing == :entry { @path.size } else { @path.size + 1 }
   for depth in 0..openings {
     if history.is_spent(:open, @path[..depth], policy.retries) { return true }
+    if depth + 1 < openings and history.is_spent(:close, @path[..depth], policy.retries) {
+      return true
+    }
   }
 
   match @missing {

@@ -1,7 +1,7 @@
 // What's known of one folder, and the work that follows from each report or stall in it.
 import ./ledger { Ledger }
 import ./protocol { Answer, Names }
-import ./tries { Setback, Tries }
+import ./tries { Cause, Setback, Tries }
 
 // Enough to make a job worth handing out, and few enough for helpers to share a large folder.
 const names_per_job = 256
@@ -19,6 +19,7 @@ pub type Folder {
   pub readonly ledger: Ledger = Ledger.new(),
   pub readonly opening: Tries = Tries.new(),
   pub readonly listing: Tries = Tries.new(),
+  pub readonly closing: Tries = Tries.new(),
   // The entries on which a helper was lost, even if they answered later.
   pub readonly suspects: Map<Text, Tries> = Map(),
   // The entries that the system answered with an error, and that error.
@@ -79,6 +80,9 @@ spec fn Folder.most_listings_left(self, retries: Int) -> Int {
 pub fn Folder.new() -> Folder { Folder {} }
 
 pub fn Folder.opened(edit self) { @opening.renew() }
+
+// A helper has closed the folder on its way to one below.
+pub fn Folder.passed(edit self) { @closing.renew() }
 
 // Takes a batch of names from a listing, and returns the new ones in pieces to examine.
 pub fn Folder.found(edit self, names: [Text]) -> List<Names> {
@@ -145,6 +149,20 @@ pub fn Folder.failed_to_open(edit self, setback: Setback) {
     == (old @opening).failed_in_a_row + if (old @opening).is_new_try(setback.job) { 1 } else { 0 }
 
   @opening.record(setback)
+}
+
+pub fn Folder.failed_to_pass(edit self, setback: Setback) {
+  claim @closing.failed_in_a_row
+    == (old @closing).failed_in_a_row + if (old @closing).is_new_try(setback.job) { 1 } else { 0 }
+
+  @closing.record(setback)
+}
+
+// A helper was lost as it closed the folder after its work, so there's nothing to retry.
+pub fn Folder.failed_to_finish(edit self, cause: Cause) {
+  claim @closing.failed_in_a_row == (old @closing).failed_in_a_row
+
+  @closing.note(cause)
 }
 
 // Returns whether to list it again.

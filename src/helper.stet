@@ -19,21 +19,34 @@ pub fn serve(top: Path) {
 // Nothing is buffered, or a stall would be blamed on an earlier step.
 fn send(message: Message) { io.write_stdout(message.line()) }
 
-// The last report is made once the folder is closed, so that a close that hangs isn't blamed on
-// the next job.
 fn perform(top: Path, job: Job, report: fn(Progress) fails io.Error) {
-  last = work(top, job, report) catch Refusal(refusal) { :failed(refusal.reason) }
+  rehearse(job, :opening(0))
+  var folder = ask(() => io.Folder.open_to_read(top)) catch refusal {
+    report(:failed(refusal.reason))
+    return
+  }
+
+  report(:opened)
+  last = work(edit folder, job, report) catch Refusal(refusal) { :failed(refusal.reason) }
   report(last)
+  close(folder, report)
 }
 
-// Makes all of the job's reports but the last, which it returns.
-fn work(top: Path, job: Job, report: fn(Progress) fails io.Error) -> Progress {
+// Closing can hang too, so it's a step like any other. A folder that was just left to be dropped
+// would have its stall blamed on the next step.
+fn close(take folder: io.Folder, report: fn(Progress) fails io.Error) {
+  drop(folder)
+  report(:closed)
+}
+
+// Starts from the top folder, and makes all of the work's reports but the last, which it returns.
+fn work(edit folder: io.Folder, job: Job, report: fn(Progress) fails io.Error) -> Progress {
   // A listing is only called over once the system has said that there are no more names.
   claim if succeeds and result is :listed {
     last FileInfo.read_names returned :ok(entries) and entries.is_empty()
   }
 
-  folder = descend(top, job, report)
+  descend(edit folder, job, report)
   match job.work {
     :list => {
       list(folder, job, report)
@@ -47,17 +60,13 @@ fn work(top: Path, job: Job, report: fn(Progress) fails io.Error) -> Progress {
 }
 
 // Opens one name at a time, which follows no link, works at any depth and shows which folder hangs.
-fn descend(top: Path, job: Job, report: fn(Progress) fails io.Error) -> io.Folder {
-  rehearse(job, :opening(0))
-  var folder = ask(() => io.Folder.open_to_read(top))
-  report(:opened)
+fn descend(edit folder: io.Folder, job: Job, report: fn(Progress) fails io.Error) {
   for index, name in job.folder {
     rehearse(job, :opening(index + 1))
-    folder = ask(() => folder.subfolder(name))
+    below = ask(() => folder.subfolder(name))
     report(:opened)
+    close(replace(edit folder, below), report)
   }
-
-  folder
 }
 
 // Reads only names, a batch at a time, so those that come before a bad block aren't lost.

@@ -11,7 +11,7 @@ fn reports_of(job: Job) -> List<Progress> {
 test "a listing reports each folder on the way, and then the names" {
   Fs.files["top/a/b/note"] = []
   expect reports_of(Job { folder: ["a", "b"], work: :list })
-    == [:opened, :opened, :opened, :found(["note"]), :listed]
+    == [:opened, :opened, :closed, :opened, :closed, :found(["note"]), :listed, :closed]
 }
 
 test "each name gets an answer, even after one that has gone" {
@@ -20,6 +20,7 @@ test "each name gets an answer, even after one that has gone" {
     :opened,
     :examined(:refused("no such file or directory")),
     :examined(:facts(Facts { kind: :file, bytes: 3 })),
+    :closed,
   ]
 }
 
@@ -27,8 +28,12 @@ test "no error about an entry is taken for facts, or keeps the next from being t
   Fs.files["top/bad"] = []
   Fs.files["top/note"] = [1, 2, 3]
   FileInfo.stat.answer_next(:failed(each(system.FsError.all)))
-  expect reports_of(Job { folder: [], work: :examine(["bad", "note"]) })
-    is [:opened, :examined(:refused(_)), :examined(:facts(Facts { kind: :file, bytes: 3 }))]
+  expect reports_of(Job { folder: [], work: :examine(["bad", "note"]) }) is [
+    :opened,
+    :examined(:refused(_)),
+    :examined(:facts(Facts { kind: :file, bytes: 3 })),
+    :closed,
+  ]
 }
 
 test "a refusal gives the system's exact cause" {
@@ -36,28 +41,29 @@ test "a refusal gives the system's exact cause" {
   FileInfo.stat.answer_next(:failed(:other))
   FileInfo.take_cause.answer_next(unix.SystemError { number: 5 })
   expect reports_of(Job { folder: [], work: :examine(["bad"]) })
-    == [:opened, :examined(:refused("input/output error"))]
+    == [:opened, :examined(:refused("input/output error")), :closed]
 }
 
 test "a link is described, and never followed" {
   Fs.files["top/real/note"] = []
   file_details.make_symlink("real", "top/link")
   expect reports_of(Job { folder: [], work: :examine(["link"]) })
-    is [:opened, :examined(:facts(Facts { kind: :link, .. }))]
-  expect reports_of(Job { folder: ["link"], work: :list }) is [:opened, :failed(_)]
+    is [:opened, :examined(:facts(Facts { kind: :link, .. })), :closed]
+  expect reports_of(Job { folder: ["link"], work: :list }) is [:opened, :failed(_), :closed]
 }
 
 test "a listing that fails isn't reported as over" {
   Fs.files["top/note"] = []
   FileInfo.read_names.answer_next(:failed(:denied))
-  expect reports_of(Job { folder: [], work: :list }) == [:opened, :failed("access is denied")]
+  expect reports_of(Job { folder: [], work: :list })
+    == [:opened, :failed("access is denied"), :closed]
 }
 
 test "no error in opening or listing a folder makes it look empty" {
   Fs.files["top/note"] = []
   reason = each(system.FsError.all)
   FileInfo.read_names.answer_next(:failed(reason))
-  expect reports_of(Job { folder: [], work: :list }) is [:opened, :failed(_)]
+  expect reports_of(Job { folder: [], work: :list }) is [:opened, :failed(_), :closed]
 
   Disk.open.answer_next(:failed(reason))
   expect reports_of(Job { folder: [], work: :list }) is [:failed(_)]

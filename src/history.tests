@@ -44,11 +44,11 @@ pub fn History.listed_in(self, folder: [Text]) -> List<List<Text>> {
 }
 
 // How many tries of this step have failed since it last got anywhere. Jobs that ran at the same
-// time are one try.
+// time are one try, and a close that follows a job's work is none.
 pub fn History.tries_in_vain(self, step: Step) -> Int {
   var tries = 0, last_failure = -1, names = Set<Text>()
   for at, event in @events {
-    if event.move.step != step { continue }
+    if event.move.step != step or event.move.is_after_work { continue }
     if event.cause() is not none {
       if event.job_began > last_failure {
         tries += 1

@@ -24,7 +24,7 @@ pub data Seed { parent: u8, is_folder: Bool, leaf: Leaf = :file, bytes: u8, faul
 pub data Entry { path: List<Text>, answer: Answer, fault: Fault? = none }
 
 // What comes of a step: the helper makes a report, or is lost without one.
-pub data Move { step: Step, outcome: Outcome }
+pub data Move { step: Step, outcome: Outcome, is_after_work: Bool = false }
 pub type Outcome = report(Progress) | lost(Cause)
 
 pub data Tree {
@@ -57,13 +57,16 @@ fn Seed.answer(self) -> Answer {
   }
 }
 
-// Only a folder is opened or listed. An error about an entry is its answer, and not a fault.
+// An error about an entry is its answer, and one in closing isn't reported, so neither is a fault.
+fn Mishap.can_befall(self, action: Action) -> Bool { self != :error or action is :open | :list }
+
+// Only a folder is opened, listed or closed.
 fn Seed.fit(self, fault: Fault) -> Fault {
-  if @is_folder and fault.action != :examine { return fault }
+  action: Action = if @is_folder { fault.action } else { :examine }
   Fault {
     ..fault,
-    action: :examine,
-    mishap: if fault.mishap == :error { :stall } else { fault.mishap },
+    action,
+    mishap: if fault.mishap.can_befall(action) { fault.mishap } else { :stall },
   }
 }
 
@@ -106,7 +109,7 @@ fn Tree.next_mishap(self, step: Step) -> Mishap? {
   }
 
   if @flakiness == 0 or Sim.below(8) < 8 - @flakiness { return none }
-  sim.one_of(Mishap.all.filter(mishap => mishap != :error or step.action != :examine))
+  sim.one_of(Mishap.all.filter(mishap => mishap.can_befall(step.action)))
 }
 
 // Tries a step, and returns whether it went wrong, which is then the last of the moves.
@@ -123,11 +126,29 @@ fn Tree.goes_wrong(edit self, step: Step, edit moves: List<Move>) -> Bool {
 }
 
 pub fn Tree.perform(edit self, job: Job) -> List<Move> {
+  var moves = @work(job)
+  opened = moves.count(move => move.outcome == :report(:opened))
+  if opened == 0 or moves[moves.size - 1].outcome is :lost(_) { return moves }
+  _ = @close(job.folder[..opened - 1], edit moves)
+  moves[moves.size - 1].is_after_work = true
+  moves
+}
+
+// Returns whether the folder closed.
+fn Tree.close(edit self, path: [Text], edit moves: List<Move>) -> Bool {
+  step = Step { action: :close, path }
+  if @goes_wrong(step, edit moves) { return false }
+  moves.push(Move { step, outcome: :report(:closed) })
+  true
+}
+
+fn Tree.work(edit self, job: Job) -> List<Move> {
   var moves = List<Move>()
   for depth in 0..=job.folder.size {
     step = Step { action: :open, path: job.folder[..depth] }
     if @goes_wrong(step, edit moves) { return moves }
     moves.push(Move { step, outcome: :report(:opened) })
+    if depth > 0 and not @close(job.folder[..depth - 1], edit moves) { return moves }
   }
 
   match job.work {

@@ -53,7 +53,7 @@ fn Bench.play(edit self, key: Int, reports: [Progress]) {
 test "an answer that's cut off is blamed on its entry, and counts only from the replacement" {
   var bench = Bench.new(retries: 1)
   first = bench.start()
-  bench.play(first, [:opened, :found(["a", "b"]), :listed])
+  bench.play(first, [:opened, :found(["a", "b"]), :listed, :closed])
   bench.play(first, [:opened, file_of(1)])
 
   line = lines_of([file_of(20)])
@@ -68,7 +68,7 @@ test "an answer that's cut off is blamed on its entry, and counts only from the 
   bench.say(first, line[cut..])
   expect Findings.of(bench.survey).totals == Totals { files: 1, file_bytes: 1 }
 
-  bench.say(second, line)
+  bench.say(second, line + lines_of([:closed]))
   bench.exit(first)
   findings = Findings.of(bench.survey)
   expect findings.is_complete() and findings.totals == Totals { files: 2, file_bytes: 21 }

@@ -15,12 +15,14 @@ pub data Job { folder: List<Text>, work: Work, stall_at: StallPoint? = none }
 pub type StallPoint = opening(depth: Int) | listing | entry(name: Text)
 
 // A helper reports each step before it begins the next, so its last report says where it stalled.
+// The job is over once its work has ended and each folder that it opened is closed.
 pub type Progress =
   | opened             // The next folder on the way down is open. The top is the first.
+  | closed             // The folder above that one is closed, or after the work, the last one is.
   | found(List<Text>)  // The listing has these names, and may have more.
-  | listed             // The listing is over, and so is the job.
-  | examined(Answer)   // This is for the job's next name. The last one ends the job.
-  | failed(Text)       // The folder couldn't be opened or listed, which ends the job.
+  | listed             // The listing is over, which ends the work.
+  | examined(Answer)   // This is for the job's next name. The last one ends the work.
+  | failed(Text)       // The folder couldn't be opened or listed, which ends the work.
 
 pub type Answer = facts(Facts) | refused(Text)
 

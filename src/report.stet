@@ -92,10 +92,12 @@ table describe_action(action: Action) -> Str {
   :open    => "opening"
   :list    => "listing"
   :examine => "entry"
+  :close   => "closing"
 }
 
 table describe_fate(fate: Fate) -> Str {
   :recovered  => "recovered"
+  :harmless   => "nothing lost"
   :given_up   => "given up"
   :unresolved => "unresolved"
 }

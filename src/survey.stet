@@ -69,10 +69,16 @@ pub type Assignment {
   route: List<FolderId>,  // from the top down to the job's folder
   opened: Size = 0,
   answered: Size = 0,
+  stage: Stage = :working,
 }
-  claim @route.size > 0 and (@opened >= @route.size or @answered == 0)
+  claim @route.size > 0 and (@answered == 0 or (@opened >= @route.size and @stage != :passing))
 
-pub type Action = open | list | examine
+type Stage =
+  | working
+  | passing    // The helper is closing the folder above the one that it has just opened.
+  | finishing  // The work has ended, and the helper is closing the last folder that it opened.
+
+pub type Action = open | list | examine | close
 
 // One thing that a helper asks of the system. `path` leads down from the top.
 pub data Step { action: Action, path: List<Text> }
@@ -137,8 +143,8 @@ pub fn Survey.assign(edit self) -> Assignment? {
 }
 
 // The folder that keeps this piece from being handed out: its own, if that seems dead, or one on
-// the way that won't open. A suspect is always alone in its piece, so the first name speaks for
-// all.
+// the way that won't open or close. A suspect is always alone in its piece, so the first name
+// speaks for all.
 fn Survey.obstacle(self, piece: Piece, route: [FolderId]) -> FolderId? {
   claim if result is some(gate)
       and Int(piece.place) < @nodes.size
@@ -153,7 +159,10 @@ fn Survey.obstacle(self, piece: Piece, route: [FolderId]) -> FolderId? {
     return piece.place
   }
 
-  route.first_where(id => @nodes[id].folder.opening.are_used_up(@policy.retries))
+  route.first_where(id => {
+    @nodes[id].folder.opening.are_used_up(@policy.retries)
+      or (id != piece.place and @nodes[id].folder.closing.are_used_up(@policy.retries))
+  })
 }
 
 fn Survey.release_held(edit self, place: FolderId) {
@@ -207,30 +216,38 @@ pub fn Survey.record(edit self, edit assignment: Assignment, progress: Progress)
   match (assignment.action(), progress) {
     (_, :failed(reason)) => {
       _ = @abandon(assignment, :refused(reason))
-      true
+      assignment.stage = :finishing
+      if assignment.opened == 0 { return true }
     }
     (:open, :opened) => {
       @nodes[place].folder.opened()
       @release_held(place)
+      if assignment.opened > 0 { assignment.stage = :passing }
       assignment.opened += 1
-      false
+    }
+    (:close, :closed) => {
+      if assignment.stage == :finishing { return true }
+      @nodes[place].folder.passed()
+      @release_held(place)
+      assignment.stage = :working
     }
     (:list, :found(names)) => {
       pieces = @nodes[place].folder.found(names)
       @queue_fresh(place, pieces)
-      false
     }
     (:list, :listed) => {
       @nodes[place].folder.listed()
-      true
+      assignment.stage = :finishing
     }
     (:examine, :examined(answer)) => {
       @record_answer(place, assignment.unanswered()[0], answer)
       assignment.answered += 1
-      assignment.unanswered().is_empty()
+      if assignment.unanswered().is_empty() { assignment.stage = :finishing }
     }
     else => fail OutOfTurn {}
   }
+
+  false
 }
 
 fn Survey.record_answer(edit self, place: FolderId, name: Text, answer: Answer) {
@@ -267,7 +284,7 @@ pub fn Survey.abandon(edit self, assignment: Assignment, cause: Cause) -> Step {
   match assignment.action() {
     :open => {
       at_fault.failed_to_open(setback)
-      @leftovers.push_back(Piece { place: assignment.destination(), work: assignment.job.work })
+      @leftovers.push_back(assignment.piece())
     }
     :list => if at_fault.failed_to_list(setback, @policy.retries) {
       @leftovers.push_back(Piece { place, work: :list })
@@ -278,6 +295,11 @@ pub fn Survey.abandon(edit self, assignment: Assignment, cause: Cause) -> Step {
       @queue_leftovers(place, pieces)
       path.push(names[0])
     }
+    :close if assignment.stage == :finishing => at_fault.failed_to_finish(cause)
+    :close => {
+      at_fault.failed_to_pass(setback)
+      @leftovers.push_back(assignment.piece())
+    }
   }
 
   Step { action: assignment.action(), path }
@@ -285,13 +307,20 @@ pub fn Survey.abandon(edit self, assignment: Assignment, cause: Cause) -> Step {
 
 // What the helper is doing now.
 fn Assignment.action(self) -> Action {
+  if @stage != :working { return :close }
   if @opened < @route.size { :open } else if @job.work is :list { :list } else { :examine }
 }
 
-// The folder that the helper is opening, or working in.
+// The folder that the helper is opening, working in or closing.
 fn Assignment.place(self) -> FolderId {
-  if @opened < @route.size { @route[@opened] } else { @destination() }
+  match @stage {
+    :working => if @opened < @route.size { @route[@opened] } else { @destination() }
+    :passing => @route[@opened - 2]
+    :finishing => @route[@opened - 1]
+  }
 }
+
+fn Assignment.piece(self) -> Piece { Piece { place: @destination(), work: @job.work } }
 
 fn Assignment.destination(self) -> FolderId { @route[@route.size - 1] }
 

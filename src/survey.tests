@@ -24,6 +24,18 @@ test "a stall is blamed on the step after the last report" {
   expect survey.abandon(descending, :stalled) == Step { action: :open, path: ["a"] }
 }
 
+test "a folder that won't close shuts out only what's below it, and only after its retries" {
+  closing_top = Step { action: :close, path: [] }
+  var survey = Survey.new(Policy { retries: 1, branch_after: 16 })
+  expect survey.abandon(survey.play([:opened, :found(["a"]), :listed]), :stalled) == closing_top
+  expect survey.abandon(survey.play([:opened, a_folder]), :stalled) == closing_top
+  for _ in 0..2 {
+    expect survey.abandon(survey.play([:opened, :opened]), :stalled) == closing_top
+  }
+
+  expect survey.assign() is none and survey.nodes[0].folder.ledger.totals.folders == 1
+}
+
 test "work below a given-up folder resumes if another helper gets in after all" {
   var survey = Survey.new(Policy { retries: 0, branch_after: 16 })
   _ = survey.play([:opened, :found(["a", "b"]), :listed])

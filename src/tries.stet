@@ -44,6 +44,13 @@ pub fn Tries.record(edit self, setback: Setback) {
   }
 }
 
+// Keeps a failure that cost no work, and so costs no try.
+pub fn Tries.note(edit self, cause: Cause) {
+  claim self == Tries { ..old self, causes: old @causes + [cause] }
+
+  @causes.push(cause)
+}
+
 // A folder is opened for every job below it, so occasional stalls mustn't add up over a survey.
 pub fn Tries.renew(edit self) {
   claim self == Tries { ..old self, failed_in_a_row: 0 }
