@@ -101,6 +101,11 @@ def a_survey_makes_do_with_the_helpers_that_start():
     finish(surveyor, 0, "a helper didn't start", "Complete: 21 entries")
 
 
+def replacing_stalled_helpers_does_not_use_up_the_pool():
+    surveyor = start("--helpers=1", "--timeout=500ms", "--stall=entry:1=sub", preexec_fn=with_descriptors(16))
+    finish(surveyor, 0, "Complete: 21 entries")
+
+
 def a_helper_that_never_ends_is_not_waited_for():
     # A parent doesn't see a traced process end until the tracer has collected it. To the surveyor,
     # that's just like one that's stuck in the kernel.
@@ -123,4 +128,5 @@ no_helper_outlives_the_surveyor()
 suspending_the_surveyor_is_not_blamed_on_the_tree()
 abandoned_helpers_leak_no_descriptors()
 a_survey_makes_do_with_the_helpers_that_start()
+replacing_stalled_helpers_does_not_use_up_the_pool()
 a_helper_that_never_ends_is_not_waited_for()
