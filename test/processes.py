@@ -2,17 +2,19 @@
 """Mistreats the built program's real processes."""
 import ctypes
 import os
-import resource
 import signal
 import subprocess
 import time
+from concurrent.futures import ThreadPoolExecutor
 from pathlib import Path
 
 PTRACE_SEIZE = 0x4206
 
 
-def start(*options, **settings):
+def start(*options, descriptors=None, **settings):
     command = [os.environ["PROGRAM"], "top", *options]
+    if descriptors:
+        command = ["sh", "-c", f'ulimit -n {descriptors} && exec "$@"', "sh", *command]
     return subprocess.Popen(command, stdout=subprocess.PIPE, stderr=subprocess.STDOUT, text=True, **settings)
 
 
@@ -87,23 +89,36 @@ def suspending_the_surveyor_is_not_blamed_on_the_tree():
     assert "stalled" not in finish(surveyor, 0, "Complete: 10,000 entries")
 
 
-def with_descriptors(count):
-    return lambda: resource.setrlimit(resource.RLIMIT_NOFILE, (count, count))
-
-
 def abandoned_helpers_leak_no_descriptors():
-    surveyor = start("--timeout=100ms", "--retries=50", "--stall=branch:5=sub", preexec_fn=with_descriptors(128))
+    surveyor = start("--timeout=100ms", "--retries=50", "--stall=branch:5=sub", descriptors=128)
     finish(surveyor, 0, "slow branch", "Complete: 21 entries")
 
 
 def a_survey_makes_do_with_the_helpers_that_start():
-    surveyor = start("--helpers=100", preexec_fn=with_descriptors(128))
+    surveyor = start("--helpers=100", descriptors=128)
     finish(surveyor, 0, "a helper didn't start", "Complete: 21 entries")
 
 
 def replacing_stalled_helpers_does_not_use_up_the_pool():
-    surveyor = start("--helpers=1", "--timeout=500ms", "--stall=entry:1=sub", preexec_fn=with_descriptors(16))
+    surveyor = start("--helpers=1", "--timeout=500ms", "--stall=entry:1=sub", descriptors=16)
     finish(surveyor, 0, "Complete: 21 entries")
+
+
+def under_any_limit_stalls_leave_as_many_helpers_as_a_healthy_tree():
+    def helpers_lost(case, *options):
+        descriptors, helpers = case
+        surveyor = start(f"--helpers={helpers}", *options, descriptors=descriptors)
+        output = surveyor.communicate(timeout=60)[0]
+        return surveyor.returncode, output.count("a helper didn't start")
+
+    def differs(case):
+        stalls = [f"--stall=entry:1=sub/{number}" for number in range(6)]
+        return helpers_lost(case) != helpers_lost(case, "--timeout=200ms", "--retries=50", *stalls)
+
+    cases = [(descriptors, helpers) for descriptors in range(14, 34) for helpers in (1, 2, 5)]
+    with ThreadPoolExecutor(16) as threads:
+        mistakes = [case for case, is_wrong in zip(cases, threads.map(differs, cases)) if is_wrong]
+    assert not mistakes, (f"{len(mistakes)} of {len(cases)} cases", mistakes)
 
 
 def a_helper_that_never_ends_is_not_waited_for():
@@ -128,5 +143,6 @@ no_helper_outlives_the_surveyor()
 suspending_the_surveyor_is_not_blamed_on_the_tree()
 abandoned_helpers_leak_no_descriptors()
 a_survey_makes_do_with_the_helpers_that_start()
+under_any_limit_stalls_leave_as_many_helpers_as_a_healthy_tree()
 replacing_stalled_helpers_does_not_use_up_the_pool()
 a_helper_that_never_ends_is_not_waited_for()
