@@ -17,7 +17,13 @@ const disposal = exec.StopOptions { signal: :kill, grace: 0s, after_kill: 1s }
 
 type State = starting | idle | busy(Assignment)
 
-type Helper { state: State, silent_for: Duration = 0s, lines: LineReader }
+type Helper {
+  state: State,
+  silent_for: Duration = 0s,
+  lines: LineReader,
+  // It was started while the process that it replaces was still there, so it needed extra room.
+  is_early: Bool,
+}
 
 pub type Pool {
   size: Int,
@@ -27,6 +33,11 @@ pub type Pool {
   // An abandoned helper leaves this at once, and whatever its process then says is ignored.
   helpers: Map<Int, Helper> = Map(),
   next_key: Int = 0,
+  // The abandoned helpers whose processes and pipes haven't been let go yet.
+  dying: List<Int> = [],
+  // False once an early helper has failed to start. A replacement then starts only when a dying
+  // one has gone, which `disposal` bounds.
+  has_spare_room: Bool = true,
   notices: Deque<Notice> = Deque(),
 }
   // A replacement never gets an abandoned helper's key.
@@ -71,7 +82,8 @@ pub fn Pool.run(edit self, top: Path, edit survey: Survey, notify: fn(Notice)) -
   while @size > 0 and not tasks.is_canceled() {
     invariant @has_lost_nothing(survey)
 
-    while @helpers.size < @size { @start_helper(top) }
+    @dying.retain(key => @processes.has(key))
+    while @helpers.size < @size and (@has_spare_room or not @is_full()) { @start_helper(top) }
     @hand_out_jobs(edit survey)
     if @is_out_of_work() {
       proof nothing_left_is_exhausted(survey)
@@ -86,6 +98,8 @@ pub fn Pool.run(edit self, top: Path, edit survey: Survey, notify: fn(Notice)) -
 
   if @size > 0 { :canceled } else { :no_helper_starts }
 }
+
+fn Pool.is_full(self) -> Bool { @helpers.size + @dying.size >= @size }
 
 fn Pool.start_helper(edit self, top: Path) {
   claim every key, helper in old @helpers {
@@ -104,7 +118,11 @@ fn Pool.start_helper(edit self, top: Path) {
 
   started = exec.start("/proc/self/exe --as-helper -- {exec.any_argument(top)}", options)
   _ = @processes.add(@next_key, started, stop: disposal)
-  @helpers[@next_key] = Helper { state: :starting, lines: LineReader.new(system.no_limit) }
+  @helpers[@next_key] = Helper {
+    state: :starting,
+    lines: LineReader.new(system.no_limit),
+    is_early: @is_full(),
+  }
 
   @next_key += 1
 }
@@ -213,12 +231,14 @@ fn Pool.abandon(edit self, key: Int, ending: exec.ExitStatus, edit survey: Surve
 
   helper = @helpers.swap_remove(key) else return
   @processes.stop(key)
+  @dying.push(key)
   match helper.state {
     :busy(assignment) => {
       cause: Cause = if ending is :timed_out { :stalled } else { :helper_died }
       @notices.push_back(:abandoned(survey.abandon(assignment, cause), cause))
     }
     :idle => {}
+    :starting if helper.is_early => @has_spare_room = false
     // The machine is probably short of processes or descriptors, so carry on with fewer.
     :starting => {
       @size -= 1

@@ -9,6 +9,8 @@ from concurrent.futures import ThreadPoolExecutor
 from pathlib import Path
 
 PTRACE_SEIZE = 0x4206
+DESCRIPTORS_FOR_ONE_HELPER = 15  # This includes the surveyor's own.
+DESCRIPTORS_FOR_EACH_MORE = 4  # These are three pipes and a pidfd.
 
 
 def start(*options, descriptors=None, **settings):
@@ -104,20 +106,18 @@ def replacing_stalled_helpers_does_not_use_up_the_pool():
     finish(surveyor, 0, "Complete: 21 entries")
 
 
-def under_any_limit_stalls_leave_as_many_helpers_as_a_healthy_tree():
-    def helpers_lost(case, *options):
+def under_any_limit_stalls_leave_as_many_helpers_as_fit():
+    def falls_short(case):
         descriptors, helpers = case
-        surveyor = start(f"--helpers={helpers}", *options, descriptors=descriptors)
-        output = surveyor.communicate(timeout=60)[0]
-        return surveyor.returncode, output.count("a helper didn't start")
-
-    def differs(case):
+        room = 1 + (descriptors - DESCRIPTORS_FOR_ONE_HELPER) // DESCRIPTORS_FOR_EACH_MORE
         stalls = [f"--stall=entry:1=sub/{number}" for number in range(6)]
-        return helpers_lost(case) != helpers_lost(case, "--timeout=200ms", "--retries=50", *stalls)
+        surveyor = start(f"--helpers={helpers}", "--timeout=200ms", "--retries=50", *stalls, descriptors=descriptors)
+        left = helpers - surveyor.communicate(timeout=60)[0].count("a helper didn't start")
+        return surveyor.returncode != 0 or left < min(helpers, room)
 
-    cases = [(descriptors, helpers) for descriptors in range(14, 34) for helpers in (1, 2, 5)]
+    cases = [(DESCRIPTORS_FOR_ONE_HELPER + spare, helpers) for spare in range(20) for helpers in (1, 2, 5)]
     with ThreadPoolExecutor(16) as threads:
-        mistakes = [case for case, is_wrong in zip(cases, threads.map(differs, cases)) if is_wrong]
+        mistakes = [case for case, is_wrong in zip(cases, threads.map(falls_short, cases)) if is_wrong]
     assert not mistakes, (f"{len(mistakes)} of {len(cases)} cases", mistakes)
 
 
@@ -143,6 +143,6 @@ no_helper_outlives_the_surveyor()
 suspending_the_surveyor_is_not_blamed_on_the_tree()
 abandoned_helpers_leak_no_descriptors()
 a_survey_makes_do_with_the_helpers_that_start()
-under_any_limit_stalls_leave_as_many_helpers_as_a_healthy_tree()
+under_any_limit_stalls_leave_as_many_helpers_as_fit()
 replacing_stalled_helpers_does_not_use_up_the_pool()
 a_helper_that_never_ends_is_not_waited_for()
