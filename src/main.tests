@@ -4,6 +4,8 @@ import system
 import tasks
 import unix
 import server/scenarios { run_command, set_disk_fault, start_command }
+import ./protocol { Message, Progress }
+import ./totals { Facts }
 
 // What happens when a helper asks the system about an entry.
 type Ailment = takes(Duration) | refuses(system.FsError)
@@ -184,6 +186,31 @@ test "if no helper starts, the survey says so, and blames nothing on the tree" w
     } else {
       expect run.stderr.contains("a helper says: out of luck")
     }
+  })
+}
+
+// Lists two entries, answers for one, and then writes this line.
+fn go_astray(line: Str) -> u8 {
+  a_file = Progress.examined(:facts(Facts { kind: :file }))
+  jobs: List<List<Progress>> = [[:opened, :found(["a", "b"]), :listed, :closed], [:opened, a_file]]
+  io.write_stdout(Message.ready.line())
+  for reports in jobs {
+    _ = io.read_stdin_line(1000)
+    for progress in reports { io.write_stdout(Message.progress(progress).line()) }
+  }
+
+  io.write_stdout(line)
+  _ = tasks.sleep(forever)
+  0
+}
+
+test "a survey that a helper's nonsense ends still reports what it found" with scenarios {
+  line = each("junk\n", Message.ready.line(), Message.progress(:listed).line())
+  scenarios.run(main, autostart: false, other_programs: _ => go_astray(line), () => {
+    run = run_command("top --helpers 1")
+    expect run.stdout.starts_with("Unsurveyed\n  top  1 listed entry, never tried\n")
+    expect run.stdout.ends_with("Incomplete: 1 entry counted, 1 part unsurveyed.\n")
+    expect run.exit_code == 2 and run.stderr.starts_with("survey: a helper's report makes no sense")
   })
 }
 
