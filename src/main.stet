@@ -43,6 +43,9 @@ fn run_survey(options: Options) -> Outcome {
   // Only helpers touch the tree. Starting one uses just this program's own file.
   claim never uses files except [exec.start]
 
+  // However the survey ends, what it found isn't thrown away.
+  claim report.write called and io.write_stdout called
+
   top = options.folder.text()
   var survey = Survey.new(Policy { retries: options.retries, branch_after: options.branch_after })
   var pool = Pool.new(options.helpers, options.timeout, Rehearsal.new(options.stall))
