@@ -23,6 +23,7 @@
 - Retries are handed out only when no fresh work is waiting.
 - The map calls a folder a slow branch if its untried entries were held back, or if at least two entries stalled and they're more than half of those tried. Other stalled entries are shown by themselves.
 - A helper has 30 seconds to start, or the timeout if that's longer. Each one that doesn't start leaves the survey with one fewer, and with none left it reports what it has. But if a replacement fails to start beside the process that it replaces, it's tried again once that has gone, or after a second.
+- A helper's report that's malformed or out of turn ends the survey, which reports what it has, with exit code 2.
 - Time for which the surveyor is suspended doesn't count toward a timeout, beyond a tenth of it. A stall may be noticed a tenth late.
 - In the report, control characters, backslashes and bytes that aren't UTF-8 are written as `\xNN`.
 - A `--stall` rule that matched nothing is pointed out on standard error.

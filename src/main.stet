@@ -49,15 +49,26 @@ fn run_survey(options: Options) -> Outcome {
   top = options.folder.text()
   var survey = Survey.new(Policy { retries: options.retries, branch_after: options.branch_after })
   var pool = Pool.new(options.helpers, options.timeout, Rehearsal.new(options.stall))
-  ending =
-    pool.run(options.folder.path(), edit survey, notice => say(report.describe_notice(top, notice)))
+  has_broken_down = {
+    ending = pool.run(
+      options.folder.path(),
+      edit survey,
+      notice => say(report.describe_notice(top, notice)),
+    )
+    ending == :no_helper_starts
+  } catch e {
+    // Only a bug or tampering gets here, so it isn't retried or blamed on the tree.
+    say("a helper's report makes no sense: {e}")
+    true
+  }
+
   for rule in pool.rehearsal.unused_rules() { say("--stall {rule} matched nothing") }
 
   findings = Findings.of(survey)
   text = report.write(top, findings, is_rehearsal: not options.stall.is_empty())
   tasks.uncanceled(forever, () => io.write_stdout(text))
   if findings.is_complete() { return :complete }
-  if ending == :no_helper_starts { :broke_down } else { :incomplete }
+  if has_broken_down { :broke_down } else { :incomplete }
 }
 
 fn main() -> u8 {
