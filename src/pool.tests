@@ -91,6 +91,31 @@ test "an abandoned helper's chatter doesn't keep its silent replacement alive" {
   expect bench.pool.silent_helpers() == [second]
 }
 
+// How long a 10s timeout really takes, if there's other news at this interval, and the surveyor is
+// busy for this long with each piece of it.
+fn time_to_notice(interval: Duration, busy_for: Duration) -> Duration {
+  var steps: List<exec.ScriptStep> = [:stdout(Message.ready.line()), :read_until("\n")]
+  for _ in 0..200 { steps.extend([:sleep(interval), :stderr("news")]) }
+  Exec.register("/proc/self/exe", Script { steps: steps + [:read_to_end] })
+
+  var pool = Pool.new(1, 10s, Rehearsal.new([])), noticed: MonotonicTime? = none
+  var survey = Survey.new(Policy { retries: 0, branch_after: 2 })
+  began = Clock.monotonic()
+  _ = pool.run("top", edit survey, notice => {
+    if notice is :abandoned(_, :stalled) {
+      noticed = Clock.monotonic()
+    } else {
+      _ = tasks.sleep(busy_for)
+    }
+  })
+
+  (noticed else panic("the stall wasn't noticed")) - began
+}
+
+test "a busy surveyor notices a stall on time" {
+  expect 10s <= time_to_notice(interval: 100ms, busy_for: 100ms) <= 11s
+}
+
 // What a helper has yet to write about its job.
 data Pipe { key: Int, unwritten: List<u8> }
 
