@@ -94,6 +94,8 @@ test "an abandoned helper's chatter doesn't keep its silent replacement alive" {
 // How long a 10s timeout really takes, if there's other news at this interval, and the surveyor is
 // busy for this long with each piece of it.
 fn time_to_notice(interval: Duration, busy_for: Duration) -> Duration {
+  // Otherwise the time that the helper takes to start would be in the result.
+  sim.set_max_delay(0ms)
   var steps: List<exec.ScriptStep> = [:stdout(Message.ready.line()), :read_until("\n")]
   for _ in 0..200 { steps.extend([:sleep(interval), :stderr("news")]) }
   Exec.register("/proc/self/exe", Script { steps: steps + [:read_to_end] })
@@ -114,6 +116,17 @@ fn time_to_notice(interval: Duration, busy_for: Duration) -> Duration {
 
 test "a busy surveyor notices a stall on time" {
   expect 10s <= time_to_notice(interval: 100ms, busy_for: 100ms) <= 11s
+}
+
+test "at any pace of other news, a stall is noticed neither early nor over a tenth late" (
+  gap: u8,
+  work: u8,
+) {
+  busy_for = 3ms * Int(work)
+  taken = time_to_notice(interval: 10ms * (1 + Int(gap)), busy_for: busy_for)
+
+  // The surveyor may be busy once as the time runs out, and once more before it gives notice.
+  expect 10s <= taken <= 11s + busy_for * 2
 }
 
 // What a helper has yet to write about its job.
