@@ -79,9 +79,12 @@ pub fn Pool.run(edit self, top: Path, edit survey: Survey, notify: fn(Notice)) -
   // A survey that runs to its end has given nothing up before its retries.
   claim if succeeds and result == :finished { survey.is_exhausted() }
 
+  var counted_until = Clock.monotonic()
   while @size > 0 and not tasks.is_canceled() {
     invariant @has_lost_nothing(survey)
 
+    // This comes before anything new is started, so that it isn't charged for the last round.
+    @count_silence(edit counted_until)
     @dying.retain(key => @processes.has(key))
     while @helpers.size < @size and (@has_spare_room or not @is_full()) { @start_helper(top) }
     @hand_out_jobs(edit survey)
@@ -91,6 +94,7 @@ pub fn Pool.run(edit self, top: Path, edit survey: Survey, notify: fn(Notice)) -
     }
 
     @listen()
+    @count_silence(edit counted_until)
     while @processes.next() is some(event) { @handle(event, edit survey) }
     for key in @silent_helpers() { @abandon(key, :timed_out, edit survey) }
     while @notices.pop_front() is some(notice) { notify(notice) }
@@ -151,18 +155,21 @@ fn Pool.is_out_of_work(self) -> Bool {
     and not @helpers.any((_, helper) => helper.state is :busy(_))
 }
 
-// Waits for news, for at most a slice of the timeout. No more than that slice counts as silence, so
-// the helpers aren't blamed if it's this process that was held up, as by Ctrl-Z.
-fn Pool.listen(edit self) {
+fn Pool.time_slice(self) -> Duration { max(@timeout / 10, 1ms) }
+
+fn Pool.listen(edit self) { tasks.limit_waits(@time_slice(), () => @processes.wait()) }
+
+// Adds the time since the last count, whether it went on waiting or working. No more than a slice
+// counts, so the helpers aren't blamed if it's this process that was held up, as by Ctrl-Z.
+fn Pool.count_silence(edit self, edit counted_until: MonotonicTime) {
   claim every key, helper in old @helpers {
     @helpers.get(key) is some(kept) and kept.state == helper.state
   }
 
-  slice = max(@timeout / 10, 1ms)
-  began = Clock.monotonic()
-  tasks.limit_waits(slice, () => @processes.wait())
-  listened = min(Clock.monotonic() - began, slice)
-  for _, edit helper in @helpers { helper.silent_for += listened }
+  now = Clock.monotonic()
+  elapsed = min(now - counted_until, @time_slice())
+  counted_until = now
+  for _, edit helper in @helpers { helper.silent_for += elapsed }
 }
 
 fn Pool.silent_helpers(self) -> List<Int> {

@@ -82,8 +82,10 @@ test "an abandoned helper's chatter doesn't keep its silent replacement alive" {
   bench.time_out(first)
   second = bench.start()
   bench.play(second, [])
+  var counted_until = Clock.monotonic()
   for _ in 0..12 {
     bench.pool.listen()
+    bench.pool.count_silence(edit counted_until)
     while bench.pool.processes.next() is some(event) { bench.pool.handle(event, edit bench.survey) }
     bench.say(first, lines_of([:opened]))
   }
