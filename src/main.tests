@@ -258,6 +258,16 @@ test "a rule that matches nothing is pointed out" with scenarios {
   })
 }
 
+test "rules that overlap don't add up, and none is said to match nothing" with scenarios {
+  with_tree(() => {
+    passing = run_command("top --stall entry:1=photos/b --stall branch:2=photos")
+    expect passing.exit_code == 0 and not passing.stdout.contains("3 times")
+
+    lasting = run_command("top --stall branch=photos --stall entry=photos/b")
+    expect lasting.exit_code == 1 and not lasting.stderr.contains("matched nothing")
+  })
+}
+
 test "Ctrl-C reports what has been found so far" with scenarios {
   with_tree(() => {
     process = start_command("top --stall entry=photos")
