@@ -98,3 +98,28 @@ test "a branch stalls each entry below it as often as it's told to, but not itse
   expect rehearsal.next_stall(job) == :entry("b")
   expect rehearsal.next_stall(job) is none and rehearsal.unused_rules().is_empty()
 }
+
+test "rules together stall just the tries that one of them would stall alone" (
+  picks: List<(Target, u8, u8)>,
+  tries: List<(Target, u8)>,
+) {
+  paths: List<List<Text>> = [[], ["a"], ["a", "b"]]
+  rules = picks.map(((target, times, at)) => Rule {
+    target,
+    times: Times.of(Int(times) % 4),
+    path: paths[Int(at) % 3],
+  })
+
+  var together = Rehearsal.new(rules), alone = rules.map(rule => Rehearsal.new([rule]))
+  for (target, at) in tries {
+    path = paths[Int(at) % 3]
+    var is_due = false
+    for edit rehearsal in alone {
+      if rehearsal.take_stall(target, path) { is_due = true }
+    }
+
+    expect together.take_stall(target, path) == is_due
+  }
+
+  expect together.unused_rules() == alone.flat_map(rehearsal => rehearsal.unused_rules())
+}
