@@ -33,8 +33,9 @@ pub Rule is FromText {
 // The stalls are counted here, since a helper doesn't outlive its stall.
 pub type Rehearsal {
   pub readonly rules: List<Rule>,
-  // For each rule that has matched, how often it has stalled each path.
-  stalls: Map<Rule, Map<List<Text>, Int>> = Map(),
+  matched: Set<Rule> = Set(),
+  // How often each step that a rule covers has been tried.
+  tries: Map<(Target, List<Text>), Int> = Map(),
 }
 
 pub fn Rehearsal.new(take rules: List<Rule>) -> Rehearsal { Rehearsal { rules } }
@@ -59,17 +60,14 @@ pub fn Rehearsal.next_stall(edit self, job: Job) -> StallPoint? {
   none
 }
 
-// Counts a stall of this step if one is due, and returns whether it was.
+// Counts a try of this step, and returns whether any rule stalls it.
 fn Rehearsal.take_stall(edit self, target: Target, path: [Text]) -> Bool {
-  for rule in @rules {
-    if not rule.covers(target, path) { continue }
-    edit count = @stalls.get_or_insert(rule, Map()).get_or_insert(path, 0)
-    if rule.times is some(times) and count >= times { continue }
-    count += 1
-    return true
-  }
-
-  false
+  covering = @rules.filter(rule => rule.covers(target, path))
+  if covering.is_empty() { return false }
+  @matched.extend(covering)
+  edit tries = @tries.get_or_insert((target, copy path), 0)
+  tries += 1
+  covering.any(rule => rule.times.map(times => tries <= times) else true)
 }
 
 fn Rule.covers(self, target: Target, path: [Text]) -> Bool {
@@ -77,8 +75,8 @@ fn Rule.covers(self, target: Target, path: [Text]) -> Bool {
   target == :entry and path.size > @path.size and path[..@path.size] == @path
 }
 
-// The rules that have stalled nothing, perhaps because of a mistyped path.
-pub fn Rehearsal.unused_rules(self) -> List<Rule> { @rules.filter(rule => not @stalls.has(rule)) }
+// The rules that have matched nothing, perhaps because of a mistyped path.
+pub fn Rehearsal.unused_rules(self) -> List<Rule> { @rules.filter(rule => not @matched.has(rule)) }
 
 expect Rule.read("entry:2=./a//b=c:d/") == Rule { target: :entry, times: 2, path: ["a", "b=c:d"] }
 expect Rule.read("branch=.") == Rule { target: :branch, times: none, path: [] }
