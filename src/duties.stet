@@ -77,6 +77,10 @@ pub spec fn Survey.is_loose(self, duty: Duty) -> Bool {
   @owes(duty) and not @is_queued(duty) and not @is_held(duty)
 }
 
+spec fn Survey.is_fully_listed(self, at: Size) -> Bool {
+  at < @nodes.size and @nodes[at].folder.ledger.is_fully_listed
+}
+
 pub spec fn Survey.has_nothing_queued(self) -> Bool { @fresh.is_empty() and @leftovers.is_empty() }
 
 // Whether every folder has either had all the tries that it's owed, or is shut out.

@@ -128,6 +128,9 @@ pub fn Folder.examined(edit self, name: Text, answer: Answer, next_job: Int) -> 
     @refusals.has(name) or @ledger.totals.entries() == (old @ledger).totals.entries() + 1
   }
 
+  // An error is never counted as an entry.
+  claim if answer is :refused(_) { @ledger.totals == (old @ledger).totals }
+
   // Any answer ends the run.
   claim @names_in_run.is_empty()
 

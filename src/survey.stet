@@ -212,6 +212,20 @@ pub fn Survey.record(edit self, edit assignment: Assignment, progress: Progress)
     }
   }
 
+  // Every name that a helper lists is taken in.
+  claim if succeeds and progress is :found(names) {
+    every name in names {
+      @nodes[assignment.destination()].folder.ledger.has_seen(name)
+    }
+  }
+
+  // A listing counts as finished only once its helper has said so.
+  claim every at in 0..@nodes.size {
+    if @is_fully_listed(at) and not (old self).is_fully_listed(at) {
+      progress is :listed and at == Int(assignment.destination())
+    }
+  }
+
   place = assignment.place()
   match (assignment.action(), progress) {
     (_, :failed(reason)) => {
@@ -252,6 +266,7 @@ pub fn Survey.record(edit self, edit assignment: Assignment, progress: Progress)
 
 fn Survey.record_answer(edit self, place: FolderId, name: Text, answer: Answer) {
   claim not @nodes[place].folder.ledger.waiting.has(name)
+  claim every at: Size { @is_fully_listed(at) == (old self).is_fully_listed(at) }
   claim every duty: Duty {
     if @is_loose(duty) { (old self).is_loose(duty) }
   }
@@ -276,6 +291,8 @@ pub fn Survey.abandon(edit self, assignment: Assignment, cause: Cause) -> Step {
   claim every duty: Duty {
     if @is_loose(duty) { (old self).is_loose(duty) and not assignment.covers(duty) }
   }
+
+  claim every at: Size { @is_fully_listed(at) == (old self).is_fully_listed(at) }
 
   setback = Setback { cause, job: assignment.number, next_job: @next_job }
   place = assignment.place()
