@@ -3,6 +3,10 @@
 ## Open questions
 - **May many stalled entries keep their siblings from being tried?** SPEC.md says that one never does, and that a branch can be given up. Trying every entry of a dead folder could take days. So the rest of a folder is given up once `--branch-after` different entries (at least 2) have stalled in a row, and each has used all its retries with no answer from any entry of that folder in between. A large value has every entry tried. Subfolders that answer as entries, and then hang when they're opened or listed, don't count toward it: each is a branch with its own retries.
 - **How long may a stalling listing go on while it finds new names?** New names may mean that it got further, or just that the folder is gaining files, and then it would be retried forever. So they renew its retries only until it has failed 100 times. A huge folder that stalls more often than that, though it gets further each time, is named as unsurveyed. A larger `--retries` lets it finish.
+- **Should a survey notice that the tree changed under it?** It goes by paths. A folder that's moved during a survey may be counted in both places, or in neither, and the report still says "Complete". Going by device and inode would catch the first case, but would also count a folder that's mounted twice only once.
+- **Does an access time count as a write?** Listing a folder makes the kernel update its access time, unless it's mounted read-only or `noatime`. That's a write to a failing disk, despite rule 7. Stet has no way to open a folder with `O_NOATIME`, so avoiding it would take foreign code.
+- **Is a folder empty if reading it fails with "no such file"?** The runtime takes that one error for the end of the listing, as `ls` does, and the survey can't tell. That's right for a folder that was just removed. Storage that gave it falsely would lose names from a survey that says "Complete". Telling them apart would take foreign code too.
+- **Do trees thousands of levels deep matter?** Each job opens every folder from the top, so time grows with the square of the depth: about 3 seconds for 500 levels, and about a minute for 2,000. Helpers could keep folders open between jobs, at the cost of more state in placing blame.
 
 ## Rules that must always hold
 1. No entry is counted twice, however many helpers report it.
