@@ -74,10 +74,10 @@ fn gaps_in(folder: Folder) -> List<Gap> {
   claim folder.ledger.is_fully_listed or result.has(Gap { path: [], missing: :listing })
   claim every name, _ in folder.refusals { result.has(Gap { path: [name], missing: :entry }) }
   claim every name in folder.ledger.waiting {
-    if folder.suspects.has(name) { result.has(Gap { path: [name], missing: :entry }) }
+    if folder.has_tried(name) { result.has(Gap { path: [name], missing: :entry }) }
   }
 
-  spec never_tried = folder.ledger.waiting.count(name => not folder.suspects.has(name))
+  spec never_tried = folder.ledger.waiting.count(name => not folder.has_tried(name))
   claim never_tried == 0 or any gap in result {
     gap.path.is_empty() and gap.missing is :untried(count) and count == never_tried
   }
@@ -86,10 +86,10 @@ fn gaps_in(folder: Folder) -> List<Gap> {
   if not folder.ledger.is_fully_listed { gaps.push(Gap { path: [], missing: :listing }) }
   for name, _ in folder.refusals { gaps.push(Gap { path: [name], missing: :entry }) }
   for name in folder.ledger.waiting {
-    if folder.suspects.has(name) { gaps.push(Gap { path: [name], missing: :entry }) }
+    if folder.has_tried(name) { gaps.push(Gap { path: [name], missing: :entry }) }
   }
 
-  untried = folder.ledger.waiting.count(name => not folder.suspects.has(name))
+  untried = folder.ledger.waiting.count(name => not folder.has_tried(name))
   if untried > 0 { gaps.push(Gap { path: [], missing: :untried(untried) }) }
   gaps
 }
@@ -115,35 +115,39 @@ fn spots_in(folder: Folder, policy: Policy) -> List<Spot> {
 
   retries = policy.retries
   var spots = List<Spot>()
-  if not folder.opening.causes.is_empty() {
-    spots.push(spot_of([], :open, folder.opening, folder.opening.failed_in_a_row == 0, retries))
+  if folder.opening.has_ever_failed() {
+    spots.push(spot_of([], :open, folder.opening, not folder.opening.is_failing(), retries))
   }
 
-  if not folder.listing.causes.is_empty() {
+  if folder.listing.has_ever_failed() {
     spots.push(spot_of([], :list, folder.listing, folder.ledger.is_fully_listed, retries))
   }
 
-  if not folder.closing.causes.is_empty() {
+  if folder.closing.has_ever_failed() {
     // A close that holds up no work isn't retried, so it can't be said to have recovered.
     spot = spot_of([], :close, folder.closing, has_recovered: false, retries: retries)
-    spots.push(
-      if folder.closing.failed_in_a_row == 0 { Spot { ..spot, fate: :harmless } } else { spot }
-    )
+    fate: Fate = if folder.has_closing_recovered { :recovered } else { :harmless }
+    spots.push(if folder.closing.is_failing() { spot } else { Spot { ..spot, fate } })
   }
 
   if slow_branch(folder, policy) is some(spot) { spots.push(spot) }
   for name, tries in folder.suspects {
     if folder.refusals.has(name) { continue }
-    spots.push(spot_of([name], :examine, tries, not folder.ledger.waiting.has(name), retries))
+    fate = fate_of(not folder.ledger.waiting.has(name), tries.are_used_up(retries))
+    spots.push(entry_spot(folder, name, fate))
   }
 
-  for name, reason in folder.refusals {
-    var causes: List<Cause> = folder.suspects.get(name)?.causes else []
-    causes.push(:refused(reason))
-    spots.push(Spot { path: [name], trouble: :step(:examine, causes), fate: :given_up })
+  for name, _ in folder.earlier_errors {
+    if folder.refusals.has(name) or folder.suspects.has(name) { continue }
+    spots.push(entry_spot(folder, name, fate_of(not folder.ledger.waiting.has(name), false)))
   }
 
+  for name, _ in folder.refusals { spots.push(entry_spot(folder, name, :given_up)) }
   spots
+}
+
+fn entry_spot(folder: Folder, name: Text, fate: Fate) -> Spot {
+  Spot { path: [name], trouble: :step(:examine, folder.causes_for(name)), fate }
 }
 
 // A folder is a slow branch, and not just the home of some bad entries, if it's being held back, or
@@ -154,10 +158,10 @@ fn slow_branch(folder: Folder, policy: Policy) -> Spot? {
   }
 
   waiting = folder.ledger.waiting
-  stalled = folder.suspects.count((_, tries) => tries.causes.has(:stalled))
+  stalled = folder.suspects.count((_, tries) => tries.causes_in_all_runs().has(:stalled))
   tried = folder.ledger.totals.entries()
     + folder.refusals.size
-    + waiting.count(name => folder.suspects.has(name))
+    + waiting.count(name => folder.has_tried(name))
   is_held_back = waiting.any(name => folder.holds_back(name, policy.branch_after))
   if not (is_held_back or (stalled >= 2 and 2 * stalled > tried)) { return none }
 
@@ -187,5 +191,5 @@ fn spot_of(
   retries: Size,
 ) -> Spot {
   fate = fate_of(has_recovered, tries.are_used_up(retries))
-  Spot { path, trouble: :step(action, tries.causes), fate }
+  Spot { path, trouble: :step(action, tries.causes_in_all_runs()), fate }
 }

@@ -4,6 +4,7 @@ import sim
 import ./history { Event, History }
 import ./model { Entry, Fault, Few, Move, Seed, Tree, first_batch_size, totals_of }
 import ./survey { Assignment, Step }
+import ./totals { Facts }
 
 data Helper { assignment: Assignment, began: Int, moves_left: List<Move> }
 
@@ -267,4 +268,27 @@ test "a dead folder deep in the tree is given up, and costs the other folders no
   expect findings.spots[0] is Spot { trouble: :slow_branch(_, _), fate: :given_up, .. }
   expect findings.gaps[0].path == ["0", "1", "2"] and findings.gaps[0].missing is :untried(_)
   expect findings.gaps.all(gap => gap.is_allowed(history, policy))
+}
+
+const no_retries = Policy { retries: 0, branch_after: 2 }
+
+test "earlier trouble is unresolved until it answers, and then recovered" {
+  var folder = Folder.new()
+  _ = folder.found(["a", "b"])
+  expect folder.recall(:failed_to_open(:stalled))
+  expect folder.recall(:failed_to_list(:stalled))
+  expect folder.recall(:failed_to_pass(:stalled))
+  expect folder.recall(:failed_to_examine("a", :stalled))
+  expect folder.recall(:failed_to_examine("b", :refused("bad inode")))
+  expect spots_in(folder, no_retries).map(spot => spot.fate) == List.filled(5, Fate.unresolved)
+  expect gaps_in(folder).map(gap => gap.missing) == [:listing, :entry, :entry]
+
+  folder.opened()
+  folder.listed()
+  folder.passed()
+  for name in ["a", "b"] {
+    expect folder.examined(name, :facts(Facts { kind: :file }), next_job: 1)
+  }
+
+  expect spots_in(folder, no_retries).map(spot => spot.fate) == List.filled(5, Fate.recovered)
 }

@@ -1,4 +1,5 @@
 // What's known of one folder, and the work that follows from each report or stall in it.
+import ./journal { Incident }
 import ./ledger { Ledger }
 import ./protocol { Answer, Names }
 import ./tries { Cause, Setback, Tries }
@@ -20,10 +21,14 @@ pub type Folder {
   pub readonly opening: Tries = Tries.new(),
   pub readonly listing: Tries = Tries.new(),
   pub readonly closing: Tries = Tries.new(),
-  // The entries on which a helper was lost, even if they answered later.
+  // An earlier run left it failing to close, and a later one has got past it.
+  pub readonly has_closing_recovered: Bool = false,
+  // The entries on which a helper was lost, in any run, even if they answered later.
   pub readonly suspects: Map<Text, Tries> = Map(),
-  // The entries that the system answered with an error, and that error.
+  // The entries that the system answered with an error in this run, and that error.
   pub readonly refusals: Map<Text, Text> = Map(),
+  // The errors that entries gave in earlier runs. A suspect's later ones are kept with its tries.
+  pub readonly earlier_errors: Map<Text, List<Cause>> = Map(),
   // How many entries have been tried for the first time since the folder's last answer, and
   // stalled. Jobs from before that answer don't count, or bad entries that are scattered among
   // good ones would look like a run whenever their helpers timed out together.
@@ -82,7 +87,10 @@ pub fn Folder.new() -> Folder { Folder {} }
 pub fn Folder.opened(edit self) { @opening.renew() }
 
 // A helper has closed the folder on its way to one below.
-pub fn Folder.passed(edit self) { @closing.renew() }
+pub fn Folder.passed(edit self) {
+  if @closing.was_left_failing { @has_closing_recovered = true }
+  @closing.renew()
+}
 
 // Takes a batch of names from a listing, and returns the new ones in pieces to examine.
 pub fn Folder.found(edit self, names: [Text]) -> List<Names> {
@@ -253,4 +261,41 @@ pub fn Folder.holds_back(self, name: Text, branch_after: BranchLimit) -> Bool {
   claim result == (@names_in_run.size >= branch_after and not @suspects.has(name))
 
   @stall_run >= branch_after and not @suspects.has(name)
+}
+
+// Takes in trouble from an earlier run. An entry that gave an error is left waiting, to be asked
+// about again. Returns false if it's about an entry that couldn't have been asked about.
+pub fn Folder.recall(edit self, incident: Incident) -> Bool {
+  match incident {
+    :failed_to_open(cause) => @opening.recall(cause)
+    :failed_to_list(cause) => @listing.recall(cause)
+    :failed_to_examine(name, _) if not @ledger.waiting.has(name) => return false
+    :failed_to_examine(name, cause) => if cause is :refused(_) and not @suspects.has(name) {
+      @earlier_errors.get_or_insert(name, []).push(cause)
+    } else {
+      @suspects.get_or_insert(name, Tries.new()).recall(cause)
+    }
+    :failed_to_pass(cause) => @closing.recall(cause)
+    :failed_to_finish(cause) => @closing.recall(cause, held_up_work: false)
+    :opened => @opening.renew()
+    :passed(has_recovered) => {
+      @closing.renew()
+      @has_closing_recovered = has_recovered
+    }
+  }
+
+  true
+}
+
+// Whether an entry that's waiting has been asked about, in any run.
+pub fn Folder.has_tried(self, name: Text) -> Bool {
+  @suspects.has(name) or @earlier_errors.has(name)
+}
+
+// All that has gone wrong with an entry, oldest first.
+pub fn Folder.causes_for(self, name: Text) -> List<Cause> {
+  var causes: List<Cause> = @earlier_errors.get(name) else []
+  if @suspects.get(name) is some(tries) { causes += tries.causes_in_all_runs() }
+  if @refusals.get(name) is some(reason) { causes.push(:refused(reason)) }
+  causes
 }

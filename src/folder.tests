@@ -54,3 +54,40 @@ test "scattered stalls that are noticed together aren't a run" {
 
   expect not folder.holds_back("c", branch_after: 2)
 }
+
+test "an entry that stalled in an earlier run has all its retries, and is no part of a run" {
+  var folder = Folder.new()
+  _ = folder.found(["a", "b", "c", "d"])
+  for _ in 0..5 {
+    expect folder.recall(:failed_to_examine("a", each(Cause.stalled, :helper_died)))
+  }
+
+  expect folder.failed_to_examine("a", [], stall_of(0), retries: 1) == [["a"]]
+  _ = folder.failed_to_examine("b", [], stall_of(1), retries: 1)
+  expect not folder.holds_back("d", branch_after: 2)
+
+  _ = folder.failed_to_examine("c", [], stall_of(2), retries: 1)
+  expect folder.holds_back("d", branch_after: 2) and not folder.holds_back("a", branch_after: 2)
+}
+
+test "entries that only gave errors in an earlier run can make a dead folder" {
+  var folder = Folder.new()
+  _ = folder.found(["a", "b", "c"])
+  for name in ["a", "b", "c"] {
+    expect folder.recall(:failed_to_examine(name, :refused("I/O error")))
+  }
+
+  for job, name in ["a", "b"] {
+    _ = folder.failed_to_examine(name, [], stall_of(job), retries: 0)
+  }
+
+  expect folder.holds_back("c", branch_after: 2)
+}
+
+test "however often a listing failed in earlier runs, new names renew its retries" {
+  var folder = Folder.new()
+  for _ in 0..200 { expect folder.recall(:failed_to_list(:stalled)) }
+  expect folder.failed_to_list(stall_of(0), retries: 1)
+  _ = folder.found(["a"])
+  expect folder.failed_to_list(stall_of(1), retries: 1)
+}

@@ -8,10 +8,14 @@ pub type Cause = stalled | helper_died | refused(Text)
 pub data Setback { cause: Cause, job: Int, next_job: Int } where job < next_job
 
 pub type Tries {
-  pub readonly causes: List<Cause> = [],
+  pub readonly causes: List<Cause> = [],  // in this run
   // The first failed try and the retries that followed it, since the step last got anywhere.
   pub readonly failed_in_a_row: Size = 0,
   first_retry_job: Int = 0,
+  // The failures of earlier runs are only for the map, and cost no tries.
+  earlier_causes: List<Cause> = [],
+  // An earlier run left the step failing, and it has got nowhere since.
+  pub readonly was_left_failing: Bool = false,
 }
   claim @failed_in_a_row <= @causes.size
 
@@ -51,11 +55,26 @@ pub fn Tries.note(edit self, cause: Cause) {
   @causes.push(cause)
 }
 
+// Takes in a failure from an earlier run.
+pub fn Tries.recall(edit self, cause: Cause, held_up_work: Bool = true) {
+  @earlier_causes.push(cause)
+  if held_up_work { @was_left_failing = true }
+}
+
+pub fn Tries.causes_in_all_runs(self) -> List<Cause> { @earlier_causes + @causes }
+
+pub fn Tries.has_ever_failed(self) -> Bool {
+  not (@earlier_causes.is_empty() and @causes.is_empty())
+}
+
+pub fn Tries.is_failing(self) -> Bool { @was_left_failing or @failed_in_a_row > 0 }
+
 // A folder is opened for every job below it, so occasional stalls mustn't add up over a survey.
 pub fn Tries.renew(edit self) {
-  claim self == Tries { ..old self, failed_in_a_row: 0 }
+  claim self == Tries { ..old self, failed_in_a_row: 0, was_left_failing: false }
 
   @failed_in_a_row = 0
+  @was_left_failing = false
 }
 
 pub fn Tries.are_used_up(self, retries: Size) -> Bool {
