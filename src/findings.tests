@@ -2,6 +2,7 @@
 // interleave in any order. The findings are compared with what the tree itself says they should be.
 import sim
 import ./history { Event, History }
+import ./journal { Note }
 import ./model { Entry, Fault, Few, Move, Seed, Tree, first_batch_size, totals_of }
 import ./survey { Assignment, Step }
 import ./totals { Facts }
@@ -15,7 +16,17 @@ fn Tree.watch_survey(
   helper_count: Int,
   look: fn(Survey, History),
 ) -> (Findings, History) {
-  var survey = Survey.new(policy), history = History {}, helpers = List<Helper>()
+  var survey = Survey.new(policy)
+  @watch_run(edit survey, helper_count, (edit live, history) => look(live, history))
+}
+
+fn Tree.watch_run(
+  edit self,
+  edit survey: Survey,
+  helper_count: Int,
+  look: fn(edit Survey, History),
+) -> (Findings, History) {
+  var history = History {}, helpers = List<Helper>()
   loop {
     while helpers.size < helper_count and survey.assign() is some(assignment) {
       moves_left = @perform(assignment.job)
@@ -23,7 +34,7 @@ fn Tree.watch_survey(
     }
 
     if helpers.is_empty() { return (Findings.of(survey), history) }
-    look(survey, history)
+    look(edit survey, history)
     var helper = helpers.swap_remove(Sim.below(helpers.size))
     move = helper.moves_left.remove(0)
     history.events.push(Event { move, job_began: helper.began })
@@ -98,8 +109,8 @@ test "the findings are exactly what the faults allow" (
   })
 }
 
-// The totals, gaps and map say just what has been heard, whether or not the survey is over.
-fn expect_true_to(history: History, tree: Tree, findings: Findings, policy: Policy) {
+// The totals and gaps say just what has been heard, and each step that failed is on the map.
+fn expect_accounts_for(history: History, tree: Tree, findings: Findings) {
   answered = tree.entries.filter(entry => history.answered_at(entry.path) is not none)
   expect findings.totals == totals_of(answered)
   expect not findings.is_complete() or findings.totals == totals_of(tree.entries[1..])
@@ -133,7 +144,11 @@ fn expect_true_to(history: History, tree: Tree, findings: Findings, policy: Poli
       spot.path == step.path and spot.trouble is :step(action, _) and action == step.action
     })
   }
+}
 
+// The totals, gaps and map say just what has been heard, whether or not the survey is over.
+fn expect_true_to(history: History, tree: Tree, findings: Findings, policy: Policy) {
+  expect_accounts_for(history, tree, findings)
   for spot in findings.spots {
     :step(action, causes) = spot.trouble else continue
     step = Step { action, path: spot.path }
@@ -291,4 +306,113 @@ test "earlier trouble is unresolved until it answers, and then recovered" {
   }
 
   expect spots_in(folder, no_retries).map(spot => spot.fate) == List.filled(5, Fate.recovered)
+}
+
+// One run of a kept survey. If it's killed, only its first moves have been saved.
+data Run { flakiness: Few, retries: Few, slack: Few, more_helpers: Few, saved_moves: u8? }
+
+fn Run.policy(self) -> Policy { Policy { retries: @retries, branch_after: 2 + @slack } }
+
+// The notes that have been saved, and the moves that they were made from.
+data Kept { notes: List<Note> = [], history: History = History {} }
+
+fn Kept.resume(self, policy: Policy) -> Survey {
+  var survey = Survey.new(policy)
+  for note in @notes { expect survey.recall(note) }
+  survey.resume()
+  survey
+}
+
+// Returns the findings at the run's last save, and its own moves up to then.
+fn Kept.add_run(edit self, edit tree: Tree, run: Run) -> (Findings, History) {
+  tree.flakiness = run.flakiness
+  var survey = @resume(run.policy()), last_save: (Findings, History)? = none
+  ending = tree.watch_run(edit survey, 1 + run.more_helpers, (edit live, history) => {
+    if run.saved_moves is some(count) and history.events.size == count {
+      @notes.append(live.take_notes())
+      last_save = (Findings.of(live), history)
+    }
+  })
+
+  if last_save is none { @notes.append(survey.take_notes()) }
+  (findings, history) = last_save else ending
+  @history.events.extend(history.events)
+  (findings, history)
+}
+
+type FewRuns = List<Run> where it.size <= 4
+
+const calm_run = Run { flakiness: 0, retries: 3, slack: 0, more_helpers: 0, saved_moves: none }
+
+test "however often it's killed and resumed, a survey asks for nothing twice and adds up" (
+  seeds: List<Seed>,
+  runs: FewRuns,
+) {
+  var tree = rough_tree(seeds, 0), kept = Kept {}
+  for run in runs { _ = kept.add_run(edit tree, run) }
+  (findings, _) = kept.add_run(edit tree, calm_run)
+  expect findings.totals == totals_of(tree.entries[1..])
+  expect findings.gaps.size == tree.entries.count(entry => entry.answer is :refused(_))
+
+  var settled = List<Step>()
+  for event in kept.history.events {
+    expect not settled.has(event.move.step)
+    if event.move.outcome is :report(:listed) | :report(:examined(:facts(_))) {
+      settled.push(event.move.step)
+    }
+  }
+
+  if findings.is_complete() { expect kept.add_run(edit tree, calm_run).1.events.is_empty() }
+}
+
+// `own` is the latest run's part of `history`.
+fn expect_true_to_all(
+  history: History,
+  own: History,
+  tree: Tree,
+  findings: Findings,
+  retries: Int,
+) {
+  expect_accounts_for(history, tree, findings)
+  for spot in findings.spots {
+    :step(action, causes) = spot.trouble else continue
+    step = Step { action, path: spot.path }
+    expect causes == history.causes_and_errors(step)
+
+    is_spent = own.is_spent(action, spot.path, retries)
+      or (action == :examine and own.answered_at(spot.path) is not none)
+    if not history.is_failing(step) {
+      expect spot.fate == :recovered or (action == :close and spot.fate == :harmless)
+    } else if action is :open | :close and own.causes(step).size >= 2 {
+      // Helpers that fail together are one try, even if another got through between them.
+      expect spot.fate != :given_up or is_spent
+    } else {
+      expect spot.fate == if is_spent { :given_up } else { :unresolved }
+    }
+  }
+}
+
+test "a resumed run reports all runs together, and gives up by its own tries alone" (
+  seeds: List<Seed>,
+  runs: FewRuns,
+) {
+  var tree = rough_tree(seeds, 0), kept = Kept {}
+  for run in runs {
+    (findings, own) = kept.add_run(edit tree, run)
+    expect_true_to_all(kept.history, own, tree, findings, run.retries)
+
+    // This is what the next run would say if it were stopped at once.
+    idle = Findings.of(kept.resume(run.policy()))
+    expect_true_to_all(kept.history, History {}, tree, idle, run.retries)
+  }
+}
+
+test "each run gets further into a dead folder, and retries all that stalled before" {
+  var tree = flat_tree(List<Few>.filled(6, 3)), kept = Kept {}
+  for (tried, stalls) in [(2, 2), (4, 6), (6, 12)] {
+    (findings, _) = kept.add_run(edit tree, Run { ..calm_run, retries: 0 })
+    expect findings.spots[0]
+      == Spot { path: [], trouble: :slow_branch(tried, tried), fate: :given_up }
+    expect tree.failures.size == stalls
+  }
 }

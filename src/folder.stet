@@ -115,9 +115,32 @@ pub fn Folder.found(edit self, names: [Text]) -> List<Names> {
   }
 
   if not new_names.is_empty() and @listing.causes.size < max_forgiven_failures { @listing.renew() }
+  share_out(new_names)
+}
+
+// The entries that are waiting and haven't stalled, in pieces to examine.
+pub fn Folder.unsuspected(self) -> List<Names> {
+  share_out(@ledger.waiting.keys().filter(name => not @suspects.has(name)))
+}
+
+// The entries that are waiting and have stalled, each in a piece of its own.
+pub fn Folder.waiting_suspects(self) -> List<Names> {
   var pieces = List<Names>()
-  for piece in new_names.chunks(names_per_job) {
-    invariant every name in new_names {
+  for name, _ in @suspects {
+    if @ledger.waiting.has(name) { pieces.push([name]) }
+  }
+
+  pieces
+}
+
+fn share_out(names: [Text]) -> List<Names> {
+  claim every name in names {
+    any piece in result { piece.has(name) }
+  }
+
+  var pieces = List<Names>()
+  for piece in names.chunks(names_per_job) {
+    invariant every name in names {
       (any done in pieces { done.has(name) }) or any left in _rest.remaining() { left.has(name) }
     }
 

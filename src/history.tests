@@ -21,6 +21,26 @@ pub fn History.causes(self, step: Step) -> List<Cause> {
   @events.filter(event => event.move.step == step).filter_map(event => event.cause())
 }
 
+fn Event.cause_or_error(self) -> Cause? {
+  if @move.outcome is :report(:examined(:refused(reason))) { :refused(reason) } else { @cause() }
+}
+
+// Like `causes`, with each error that an entry gave as its answer.
+pub fn History.causes_and_errors(self, step: Step) -> List<Cause> {
+  @events.filter(event => event.move.step == step).filter_map(event => event.cause_or_error())
+}
+
+// Whether the last try of this step that came to an end went wrong.
+pub fn History.is_failing(self, step: Step) -> Bool {
+  last = @events.last_where(event => {
+    event.move.step == step
+      and not event.move.is_after_work
+      and event.move.outcome is not :report(:found(_))
+  })
+
+  last is some(ended) and ended.cause_or_error() is not none
+}
+
 pub fn History.answered_at(self, path: [Text]) -> Int? {
   @events.find_where(event => {
     event.move.step.path == path and event.move.outcome is :report(:examined(_))

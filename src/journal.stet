@@ -8,7 +8,7 @@ pub data Note { place: Size, news: News }
 
 pub type News = found(List<Text>) | listed | counted(Text, Facts) | trouble(Incident)
 
-// What the map has to know. Opening and passing are only noted when they end a run of failures.
+// What the map has to know. Opening and passing are only noted once they have failed before.
 pub type Incident =
   | failed_to_open(Cause)
   | failed_to_list(Cause)

@@ -1,8 +1,9 @@
 // The state of a whole survey: it hands out jobs, takes in their progress, and works out which step
 // is to blame when one is abandoned. It knows nothing of processes or of time.
-part duties
+part duties, resuming
 
 import ./folder { Folder, Policy }
+import ./journal { Incident, News, Note }
 import ./protocol { Answer, Job, Names, Progress, Work }
 import ./tries { Cause, Setback }
 
@@ -29,6 +30,9 @@ pub type Survey {
   // running may yet get an answer from that folder.
   held: Map<FolderId, List<Piece>> = Map(),
   next_job: Int = 0,
+  // The notes that haven't been taken yet. A survey that isn't kept makes none.
+  notes: List<Note> = [],
+  is_kept: Bool = false,
 }
   // There's one node for the top, one for each folder that was counted, and no other.
   claim @nodes.size > 0 and @nodes[0].parent is none
@@ -234,6 +238,7 @@ pub fn Survey.record(edit self, edit assignment: Assignment, progress: Progress)
       if assignment.opened == 0 { return true }
     }
     (:open, :opened) => {
+      if @nodes[place].folder.opening.has_ever_failed() { @note(place, :trouble(:opened)) }
       @nodes[place].folder.opened()
       @release_held(place)
       if assignment.opened > 0 { assignment.stage = :passing }
@@ -242,19 +247,31 @@ pub fn Survey.record(edit self, edit assignment: Assignment, progress: Progress)
     (:close, :closed) => {
       if assignment.stage == :finishing { return true }
       @nodes[place].folder.passed()
+      if @nodes[place].folder.closing.has_ever_failed() {
+        @note(place, :trouble(:passed(@nodes[place].folder.has_closing_recovered)))
+      }
+
       @release_held(place)
       assignment.stage = :working
     }
     (:list, :found(names)) => {
       pieces = @nodes[place].folder.found(names)
+      if not pieces.is_empty() { @note(place, :found(names)) }
       @queue_fresh(place, pieces)
     }
     (:list, :listed) => {
       @nodes[place].folder.listed()
+      @note(place, :listed)
       assignment.stage = :finishing
     }
     (:examine, :examined(answer)) => {
-      @record_answer(place, assignment.unanswered()[0], answer)
+      name = assignment.unanswered()[0]
+      @record_answer(place, name, answer)
+      @note(place, match answer {
+        :facts(facts) => :counted(name, facts)
+        :refused(reason) => :trouble(:failed_to_examine(name, :refused(reason)))
+      })
+
       assignment.answered += 1
       if assignment.unanswered().is_empty() { assignment.stage = :finishing }
     }
@@ -297,6 +314,7 @@ pub fn Survey.abandon(edit self, assignment: Assignment, cause: Cause) -> Step {
   setback = Setback { cause, job: assignment.number, next_job: @next_job }
   place = assignment.place()
   var path = @path_of(place)
+  @note(place, :trouble(assignment.failure(cause)))
   edit at_fault = @nodes[place].folder
   match assignment.action() {
     :open => {
@@ -334,6 +352,15 @@ fn Assignment.place(self) -> FolderId {
     :working => if @opened < @route.size { @route[@opened] } else { @destination() }
     :passing => @route[@opened - 2]
     :finishing => @route[@opened - 1]
+  }
+}
+
+fn Assignment.failure(self, cause: Cause) -> Incident {
+  match @action() {
+    :open => :failed_to_open(cause)
+    :list => :failed_to_list(cause)
+    :examine => :failed_to_examine(@unanswered()[0], cause)
+    :close => if @stage == :finishing { :failed_to_finish(cause) } else { :failed_to_pass(cause) }
   }
 }
 

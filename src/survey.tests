@@ -72,3 +72,31 @@ test "a report that's out of turn is rejected" {
   var survey = Survey.new(Policy { retries: 2, branch_after: 16 })
   expect survey.play([:opened, a_file]) fails OutOfTurn {}
 }
+
+test "an opening that two helpers stalled on together is recalled as having recovered" {
+  policy = Policy { retries: 2, branch_after: 16 }
+  var survey = Survey.new(policy), later = Survey.new(policy)
+  survey.resume()
+  _ = survey.play([:opened, :found(["a", "b"]), :listed])
+  _ = survey.play([:opened, a_folder, a_folder])
+  for stuck in [survey.play([]), survey.play([])] {
+    _ = survey.abandon(stuck, :stalled)
+    _ = survey.play([:opened])
+  }
+
+  for note in survey.take_notes() { expect later.recall(note) }
+  expect not later.nodes[0].folder.opening.is_failing()
+}
+
+test "a survey that isn't kept makes no notes" {
+  var survey = Survey.new(Policy { retries: 2, branch_after: 16 })
+  _ = survey.play([:opened, :found(["a"]), :listed])
+  expect survey.take_notes().is_empty()
+}
+
+test "a note that no run could have made is rejected" {
+  var survey = Survey.new(Policy { retries: 2, branch_after: 16 })
+  expect not survey.recall(Note { place: 1, news: :listed })
+  expect not survey.recall(Note { place: 0, news: :counted("a", Facts { kind: :file }) })
+  expect not survey.recall(Note { place: 0, news: :trouble(:failed_to_examine("a", :stalled)) })
+}
