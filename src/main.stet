@@ -51,7 +51,7 @@ fn run_survey(options: Options) -> Outcome {
   var pool = Pool.new(options.helpers, options.timeout, Rehearsal.new(options.stall))
   has_broken_down = {
     ending = pool.run(
-      options.folder.path(),
+      options.folder.setting(),
       edit survey,
       notice => say(report.describe_notice(top, notice)),
     )
@@ -74,9 +74,11 @@ fn run_survey(options: Options) -> Outcome {
 fn main() -> u8 {
   options = cli.read<Options>("survey") catch e { return cli.report(e) }
   if options.as_helper {
-    helper.serve(options.folder.path()) catch e {
-      return io.report(Outcome.broke_down.exit_code, "{e}")
-    }
+    // The limits name this variable and not FOLDER, which is only there for `ps` to show. When the
+    // runtime follows a link it looks up every place that they name, which could hang the surveyor.
+    top = Env.get("SURVEY_FOLDER")
+      else return io.report(Outcome.broke_down.exit_code, "survey: only a survey starts helpers")
+    helper.serve("{top}") catch e { return io.report(Outcome.broke_down.exit_code, "{e}") }
 
     return 0
   }

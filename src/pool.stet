@@ -73,7 +73,7 @@ pub fn Pool.new(size: Int, timeout: Duration, take rehearsal: Rehearsal) -> Pool
 pub type Ending = finished | canceled | no_helper_starts
 
 // Works until the survey is over, the task is canceled or no helper will start.
-pub fn Pool.run(edit self, top: Path, edit survey: Survey, notify: fn(Notice)) -> Ending {
+pub fn Pool.run(edit self, top: system.Setting, edit survey: Survey, notify: fn(Notice)) -> Ending {
   proved require @has_lost_nothing(survey)
 
   // A survey that runs to its end has given nothing up before its retries.
@@ -105,7 +105,7 @@ pub fn Pool.run(edit self, top: Path, edit survey: Survey, notify: fn(Notice)) -
 
 fn Pool.is_full(self) -> Bool { @helpers.size + @dying.size >= @size }
 
-fn Pool.start_helper(edit self, top: Path) {
+fn Pool.start_helper(edit self, top: system.Setting) {
   claim every key, helper in old @helpers {
     @helpers.get(key) is some(kept) and identical(kept, helper)
   }
@@ -117,6 +117,7 @@ fn Pool.start_helper(edit self, top: Path) {
     error: :pipe,
     group: :new_group,
     argv0: "survey",
+    settings: [exec.EnvVar { name: "SURVEY_FOLDER", value: top }],
     input_permit: exec.any_input(),
   }
 
