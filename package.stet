@@ -3,5 +3,5 @@ stet 55 sha384:26ddffcae810c9e652173bd82c143449b901fbec22662ef3d37be99e9c436ea6b
 limits src/main.stet
   may read $SURVEY_FOLDER
   may run /proc/self/exe --as-helper -- *
-  only src/helper may use files
+  only src/helper, src/record may use files
   only src/pool may use programs
