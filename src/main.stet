@@ -6,7 +6,10 @@ import tasks
 import ./findings { Findings }
 import ./folder { BranchLimit, Policy }
 import ./helper
+import ./journal { Note }
+import ./keeper { Keeper }
 import ./pool { Pool }
+import ./record { Record }
 import ./rehearsal { Rehearsal, Rule }
 import ./report
 import ./survey { Survey }
@@ -18,6 +21,7 @@ data Options {
   timeout: Timeout = 10s,          // abandon a helper that's silent for this long
   retries: Size = 2,               // how often to try a stalled step again
   branch_after: BranchLimit = 16,  // give up a folder if this many entries in a row never answer
+  record: cli.File?,               // keep the survey in this file, or resume the one that's there
   stall: List<Rule>,               // rehearse: (entry|opening|listing|branch)[:TIMES]=PATH
   as_helper: Bool,                 // (internal) take jobs on standard input
 }
@@ -25,12 +29,17 @@ data Options {
 type HelperCount = Int where it >= 1
 type Timeout = Duration where it > 0s, "has to be more than 0s"
 
-Options is cli.Cli { folder as "FOLDER", stall as "--stall RULE" }
+Options is cli.Cli {
+  folder as "FOLDER", record as "--record FILE", stall as "--stall RULE"
+}
+
+fn Options.is_rehearsal(self) -> Bool { not @stall.is_empty() }
 
 table Outcome | exit_code: u8 {
   complete    | 0
   incomplete  | 1
   broke_down  | 2
+  refused     | 2
 }
 
 // How long a survey that's been told to stop may take over its report.
@@ -38,21 +47,48 @@ const time_to_report = 1m
 
 fn say(message: Str) { io.print_error("survey: {message}") }
 
+fn start_survey(options: Options) -> Outcome {
+  claim never uses files except [Keeper.open, run_survey]
+
+  var survey = Survey.new(Policy { retries: options.retries, branch_after: options.branch_after })
+  var keeper: Keeper? = none
+  if options.record is some(file) {
+    keeper = Keeper.open(
+      file.path(),
+      file.text(),
+      options.folder.text(),
+      options.is_rehearsal(),
+      edit survey,
+    ) catch refusal {
+      say(report.describe_refusal(file.text(), refusal))
+      return :refused
+    }
+  }
+
+  run_survey(options, survey, keeper)
+}
+
+fn keep(edit keeper: Keeper?, take notes: List<Note>, is_last: Bool) {
+  if edit keeper is some(open) and open.keep(notes, is_last) is some(reason) {
+    say(report.describe_refusal(open.file, :cannot_keep(reason)))
+  }
+}
+
 // Reports what it has found, even if it's stopped early.
-fn run_survey(options: Options) -> Outcome {
+fn run_survey(options: Options, take survey: Survey, take keeper: Keeper?) -> Outcome {
   // Only helpers touch the tree. Starting one uses just this program's own file.
-  claim never uses files except [exec.start]
+  claim never uses files except [exec.start, Record.save]
 
   // However the survey ends, what it found isn't thrown away.
   claim report.write called and io.write_stdout called
 
   top = options.folder.text()
-  var survey = Survey.new(Policy { retries: options.retries, branch_after: options.branch_after })
   var pool = Pool.new(options.helpers, options.timeout, Rehearsal.new(options.stall))
   has_broken_down = {
     ending = pool.run(
       options.folder.setting(),
       edit survey,
+      notes => keep(edit keeper, notes, is_last: false),
       notice => say(report.describe_notice(top, notice)),
     )
     ending == :no_helper_starts
@@ -62,11 +98,14 @@ fn run_survey(options: Options) -> Outcome {
     true
   }
 
+  keep(edit keeper, survey.take_notes(), is_last: true)
   for rule in pool.rehearsal.unused_rules() { say("--stall {rule} matched nothing") }
 
   findings = Findings.of(survey)
-  text = report.write(top, findings, is_rehearsal: not options.stall.is_empty())
+  is_rehearsal = options.is_rehearsal() or keeper?.was_rehearsal == true
+  text = report.write(top, findings, keeper?.resumed_with, is_rehearsal)
   tasks.uncanceled(forever, () => io.write_stdout(text))
+  if keeper?.has_failed == true { return :broke_down }
   if findings.is_complete() { return :complete }
   if has_broken_down { :broke_down } else { :incomplete }
 }
@@ -86,7 +125,7 @@ fn main() -> u8 {
   (outcome, received) = sockets.until_signal(
     [:int, :term],
     time_to_report,
-    () => run_survey(options),
+    () => start_survey(options),
   ) catch e {
     return io.report(Outcome.broke_down.exit_code, "survey: {e}")
   }

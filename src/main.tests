@@ -3,7 +3,7 @@ import sim
 import system
 import tasks
 import unix
-import server/scenarios { run_command, set_disk_fault, start_command }
+import server/scenarios { read_file_bytes, run_command, set_disk_fault, start_command, write_file }
 import ./protocol { Message, Progress }
 import ./totals { Facts }
 
@@ -276,5 +276,122 @@ test "Ctrl-C reports what has been found so far" with scenarios {
     expect process.wait_for_exit(1s) == 130
     expect process.stdout().contains("photos  entry stalled; unresolved")
     expect process.stdout().ends_with("Incomplete: 4 entries counted, 1 part unsurveyed.\n")
+  })
+}
+
+fn expect_refused(command: Str, file: Str, words: Str) {
+  before = read_file_bytes(file)
+  run = run_command(command)
+  expect run.exit_code == 2 and run.stdout == "" and run.stderr.contains(words)
+  expect read_file_bytes(file) == before
+}
+
+test "a kept survey goes back for only what it missed" with scenarios {
+  files: [(Str, [u8])] = [
+    ("top/a", "abc"),
+    ("top/sub/b", "hello"),
+    ("top/sub/c", "1234567"),
+    ("top/old/x", "eleven char"),
+    ("other/y", "y"),
+  ]
+
+  scenarios.run(main, autostart: false, files: files, other_programs: _ => main(), () => {
+    kept = "top --record top.rec --timeout 500ms"
+    first = run_command("{kept} --retries 1 --stall entry=sub/b --stall opening=old")
+    expect first.exit_code == 1
+    expect first.stdout == """
+      Trouble spots
+        top
+          old  opening stalled 2 times; given up
+          sub
+            b  entry stalled 2 times; given up
+
+      Unsurveyed
+        top/old    whatever wasn't listed in this folder
+        top/sub/b  this entry, and anything below it
+
+      Totals
+        files            2
+        folders          2
+        links            0
+        others           0
+        bytes in files  10  10 B
+
+      This was a rehearsal, with helpers told to stall.
+
+      Incomplete: 4 entries counted, 2 parts unsurveyed.
+
+      """
+
+    second =
+      run_command("{kept} --retries 0 --stall entry=sub/b --stall entry=a --stall listing=sub")
+    expect second.exit_code == 1 and second.stderr.count("matched nothing") == 2
+    expect second.stdout == """
+      Trouble spots
+        top
+          old  opening stalled 2 times; recovered
+          sub
+            b  entry stalled 3 times; given up
+
+      Unsurveyed
+        top/sub/b  this entry, and anything below it
+
+      Totals
+        files            3
+        folders          2
+        links            0
+        others           0
+        bytes in files  21  21 B
+
+      Resumed with 4 entries already counted.
+
+      This was a rehearsal, with helpers told to stall.
+
+      Incomplete: 5 entries counted, 1 part unsurveyed.
+
+      """
+
+    expect_refused("other --record top.rec", "top.rec", "another folder")
+
+    third = run_command("top --record top.rec")
+    expect third.exit_code == 0
+    expect third.stdout == """
+      Trouble spots
+        top
+          old  opening stalled 2 times; recovered
+          sub
+            b  entry stalled 3 times; recovered
+
+      Totals
+        files            4
+        folders          2
+        links            0
+        others           0
+        bytes in files  26  26 B
+
+      Resumed with 5 entries already counted.
+
+      This was a rehearsal, with helpers told to stall.
+
+      Complete: 6 entries counted.
+
+      """
+
+    fourth = run_command("top/ --record ./top.rec --timeout 500ms --stall opening=.")
+    expect fourth.exit_code == 0 and fourth.stderr.contains("matched nothing")
+    expect fourth.stdout == third.stdout.replace("  top\n", "  top/\n").replace("with 5", "with 6")
+  })
+}
+
+test "a file that can't be the record is refused, and left as it was" with scenarios {
+  with_tree(() => {
+    write_file("notes.txt", "Replace the second disk.\n")
+    expect_refused("top --record notes.txt", "notes.txt", "not a survey record")
+    expect_refused("top --record ./other/../top/kept", "top/kept", "inside")
+    expect_refused("top --record /here/top/kept", "top/kept", "inside")
+    expect_refused("top --record notes.txt/kept", "notes.txt", "can't keep")
+
+    set_disk_fault(:full)
+    expect_refused("top --record kept", "kept", "can't keep")
   })
 }

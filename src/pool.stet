@@ -4,6 +4,7 @@ import exec
 import streams { LineReader }
 import system
 import tasks
+import ./journal { Note }
 import ./protocol { Job, Message }
 import ./rehearsal { Rehearsal }
 import ./survey { Assignment, Duty, OutOfTurn, Step, Survey, nothing_left_is_exhausted }
@@ -14,6 +15,9 @@ const least_time_to_start = 30s
 
 // A process that's stuck in the kernel may outlast SIGKILL, so it isn't waited for.
 const disposal = exec.StopOptions { signal: :kill, grace: 0s, after_kill: 1s }
+
+// What has been found has to be saved soon, even if every helper is stalled under a long timeout.
+const longest_wait = 1s
 
 type State = starting | idle | busy(Assignment)
 
@@ -72,8 +76,15 @@ pub fn Pool.new(size: Int, timeout: Duration, take rehearsal: Rehearsal) -> Pool
 
 pub type Ending = finished | canceled | no_helper_starts
 
-// Works until the survey is over, the task is canceled or no helper will start.
-pub fn Pool.run(edit self, top: system.Setting, edit survey: Survey, notify: fn(Notice)) -> Ending {
+// Works until the survey is over, the task is canceled or no helper will start. It passes the
+// survey's latest notes to `keep` after each wait, even if there are none.
+pub fn Pool.run(
+  edit self,
+  top: system.Setting,
+  edit survey: Survey,
+  keep: fn(take List<Note>),
+  notify: fn(Notice),
+) -> Ending {
   proved require @has_lost_nothing(survey)
 
   // A survey that runs to its end has given nothing up before its retries.
@@ -97,6 +108,7 @@ pub fn Pool.run(edit self, top: system.Setting, edit survey: Survey, notify: fn(
     @count_silence(edit counted_until)
     while @processes.next() is some(event) { @handle(event, edit survey) }
     for key in @silent_helpers() { @abandon(key, :timed_out, edit survey) }
+    keep(survey.take_notes())
     while @notices.pop_front() is some(notice) { notify(notice) }
   }
 
@@ -158,7 +170,9 @@ fn Pool.is_out_of_work(self) -> Bool {
 
 fn Pool.time_slice(self) -> Duration { max(@timeout / 10, 1ms) }
 
-fn Pool.listen(edit self) { tasks.limit_waits(@time_slice(), () => @processes.wait()) }
+fn Pool.listen(edit self) {
+  tasks.limit_waits(min(@time_slice(), longest_wait), () => @processes.wait())
+}
 
 // Adds the time since the last count, whether it went on waiting or working. No more than a slice
 // counts, so the helpers aren't blamed if it's this process that was held up, as by Ctrl-Z.

@@ -105,13 +105,18 @@ fn time_to_notice(interval: Duration, busy_for: Duration) -> Duration {
   var pool = Pool.new(1, 10s, Rehearsal.new([])), noticed: MonotonicTime? = none
   var survey = Survey.new(Policy { retries: 0, branch_after: 2 })
   began = Clock.monotonic()
-  _ = pool.run("top", edit survey, notice => {
-    if notice is :abandoned(_, :stalled) {
-      noticed = Clock.monotonic()
-    } else {
-      _ = tasks.sleep(busy_for)
-    }
-  })
+  _ = pool.run(
+    "top",
+    edit survey,
+    _ => {},
+    notice => {
+      if notice is :abandoned(_, :stalled) {
+        noticed = Clock.monotonic()
+      } else {
+        _ = tasks.sleep(busy_for)
+      }
+    },
+  )
 
   (noticed else panic("the stall wasn't noticed")) - began
 }

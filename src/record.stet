@@ -12,7 +12,8 @@ import ./journal { Note }
 pub type Section = folder(Text) | rehearsal | notes(List<Note>)
 Section is Bytes { is_saved = true }
 
-pub type Unusable = not_a_record | in_use
+// Why a file can't be a survey's record.
+pub type Refusal = inside | not_a_record | another_folder(Text) | in_use | cannot_keep(Text)
 
 // `size` and `checksum` are those of the sections that count.
 data Header { size: Size = 0, checksum: u32 = 0, is_closed: Bool = true }
@@ -80,49 +81,48 @@ pub fn Record.open(path: Path, first: Section, recall: fn(Section) -> Bool) -> R
   }
 
   header = read_sections(file, recall)
-  var record = Record { has_torn_end: file.size() > header.end(), file, header, is_new }
-  record.write_header(header)  // This changes nothing, but shows that it can be written.
-  record
+  Record { has_torn_end: file.size() > header.end(), file, header, is_new }
 }
+
+// This changes no byte, even if it fails.
+pub fn Record.check_writable(edit self) { @write_header(@header) }
 
 // Helpers don't inherit the file, so one that outlives its survey doesn't hold the lock.
 fn open_locked(path: Path) -> io.File {
   file = io.open_to_write(path)
   opened = file.stat()
   if opened.kind != :file { fail file.error(:not_file) }
-  file.lock(wait: 0s) catch io.Error { reason: :busy, .. } { fail Unusable.in_use }
+  file.lock(wait: 0s) catch io.Error { reason: :busy, .. } { fail Refusal.in_use }
 
   // Another survey may have just put a new record in an empty file's place.
-  if not (io.stat(path) is some(named) and named.is_same_file(opened)) { fail Unusable.in_use }
+  if not (io.stat(path) is some(named) and named.is_same_file(opened)) { fail Refusal.in_use }
   file
 }
 
 fn read_sections(file: io.File, recall: fn(Section) -> Bool) -> Header {
-  header = Header.decode(read_part(file, 0, header_size)) else fail Unusable.not_a_record
+  header = Header.decode(read_part(file, 0, header_size)) else fail Refusal.not_a_record
   size = file.size()
-  if size < header.end() or (header.is_closed and size > header.end()) {
-    fail Unusable.not_a_record
-  }
+  if size < header.end() or (header.is_closed and size > header.end()) { fail Refusal.not_a_record }
 
   var so_far = Header {}
   while so_far.size < header.size {
     prefix = read_part(file, so_far.end(), prefix_size)
-    body_size = size_in(prefix) else fail Unusable.not_a_record
-    if body_size > header.size - so_far.size { fail Unusable.not_a_record }
+    body_size = size_in(prefix) else fail Refusal.not_a_record
+    if body_size > header.size - so_far.size { fail Refusal.not_a_record }
     encoded = read_part(file, so_far.end(), prefix_size + body_size)
-    section = bytes.try_decode<Section>(encoded[prefix_size..]) else fail Unusable.not_a_record
-    if not recall(section) { fail Unusable.not_a_record }
+    section = bytes.try_decode<Section>(encoded[prefix_size..]) else fail Refusal.not_a_record
+    if not recall(section) { fail Refusal.not_a_record }
     so_far = so_far.counting(encoded, header.is_closed)
   }
 
-  if so_far != header { fail Unusable.not_a_record }
+  if so_far != header { fail Refusal.not_a_record }
   header
 }
 
 fn size_in(prefix: [u8]) -> Size? { Size.of(try prefix.le64(0)) }
 
 fn read_part(file: io.File, at: Int, size: Int) -> List<u8> {
-  file.read_exact(at, size) else fail Unusable.not_a_record
+  file.read_exact(at, size) else fail Refusal.not_a_record
 }
 
 pub fn Record.add(edit self, section: Section) { @unsaved.append(section.encode()) }

@@ -53,7 +53,7 @@ test "a missing or empty file starts a new record" {
 
 test "a record is in use until it's let go" {
   record = open_kept()
-  expect open_kept() fails Unusable.in_use
+  expect open_kept() fails Refusal.in_use
   drop(record)
   expect read_back() == [first]
 }
@@ -74,7 +74,7 @@ test "a record that's changed at any byte, cut short or added to is refused, and
 
   for damaged in versions {
     io.save("kept", damaged)
-    expect open_kept() fails Unusable.not_a_record
+    expect open_kept() fails Refusal.not_a_record
     expect io.read("kept") == damaged
   }
 }

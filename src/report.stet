@@ -5,17 +5,22 @@ import system
 import unicode
 import ./findings { Fate, Findings, Gap, Missing, Spot, Trouble }
 import ./pool { Notice }
+import ./record { Refusal }
 import ./survey { Action }
 import ./totals { Totals }
 import ./tries { Cause }
 
 // `top` is the surveyed folder, as the operator named it. The totals and the verdict come last,
 // where a long map can't scroll them away.
-pub fn write(top: Str, findings: Findings, is_rehearsal: Bool) -> Text {
+pub fn write(top: Str, findings: Findings, resumed_with: Int?, is_rehearsal: Bool) -> Text {
   var sections = List<Text>()
   if not findings.spots.is_empty() { sections.push(trouble_map(top, findings.spots)) }
   if not findings.gaps.is_empty() { sections.push(gap_list(top, findings.gaps)) }
   sections.push(totals_table(findings.totals))
+  if resumed_with is some(count) {
+    sections.push("Resumed with {count.with_noun("entry", "entries")} already counted.\n")
+  }
+
   if is_rehearsal {
     sections.push("This was a rehearsal, with helpers told to stall.\n")
   }
@@ -31,6 +36,17 @@ pub fn describe_notice(top: Str, notice: Notice) -> Text {
     :did_not_start(ending, left) =>
       "a helper didn't start ({describe_ending(ending)}), which leaves {left}"
     :helper_error(message) => "a helper says: {message.trim()}"
+  }
+}
+
+pub fn describe_refusal(file: Str, refusal: Refusal) -> Text {
+  name = escape(file)
+  match refusal {
+    :inside => "{name} is inside the folder to be surveyed"
+    :not_a_record => "{name} is not a survey record, or is damaged"
+    :another_folder(folder) => "{name} is the record of another folder, {escape(folder)}"
+    :in_use => "{name} is in use by a running survey"
+    :cannot_keep(reason) => "can't keep the survey in {name}: {reason}"
   }
 }
 

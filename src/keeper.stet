@@ -1,0 +1,121 @@
+// Keeps a survey in the file that --record names: whether it may, and when it's saved.
+import cores
+import io
+import tasks
+import ./journal { Note }
+import ./record { Record, Refusal }
+import ./survey { Survey }
+
+// With the pool's longest wait, this leaves a save three of the five seconds that a kill may lose.
+const time_between_saves = 1s
+
+const time_to_find_working_folder = 10s
+
+pub type Keeper {
+  pub readonly file: Text,
+  record: Record,
+  saved_at: MonotonicTime,
+  pub readonly resumed_with: Int?,  // how many entries the earlier runs counted, if there were any
+  pub readonly was_rehearsal: Bool,
+  pub readonly has_failed: Bool = false,
+}
+
+// Brings a new survey to where the record left it. `file` and `top` are as the operator wrote them.
+pub fn Keeper.open(
+  path: Path,
+  file: Str,
+  top: Str,
+  is_rehearsal: Bool,
+  edit survey: Survey,
+) -> Keeper {
+  here = if file.starts_with("/") and top.starts_with("/") { "/" } else { working_folder() }
+  folder = absolute(top, here)
+  if is_within(absolute(file, here), folder) { fail Refusal.inside }
+
+  var was_rehearsal = false
+  var record = tasks.uncanceled(
+    forever,
+    () => load(path, folder, edit survey, edit was_rehearsal),
+  ) catch e {
+    fail match e {
+      Refusal(refusal) => refusal
+      io.Error(error) => Refusal.cannot_keep("{error.reason}")
+    }
+  }
+
+  if is_rehearsal and not was_rehearsal { record.add(:rehearsal) }
+  survey.resume()
+  counted = survey.nodes.sum(node => node.folder.ledger.totals.entries())
+  resumed_with = if record.is_new { none } else { some(counted) }
+  Keeper { file, record, saved_at: Clock.monotonic(), resumed_with, was_rehearsal }
+}
+
+fn load(path: Path, folder: Text, edit survey: Survey, edit was_rehearsal: Bool) -> Record {
+  var recorded: Text? = none
+  var record = Record.open(path, :folder(folder), section => {
+    match section {
+      :folder(named) => recorded = named
+      :rehearsal => was_rehearsal = true
+      :notes(notes) => for note in notes {
+        if not survey.recall(note) { return false }
+      }
+    }
+
+    true
+  })
+
+  subject = recorded else fail Refusal.not_a_record
+  if subject != folder { fail Refusal.another_folder(subject) }
+  record.check_writable()
+  record
+}
+
+// Takes the latest notes, and saves if it's time to. Returns the reason for the first failure only.
+pub fn Keeper.keep(edit self, take notes: List<Note>, is_last: Bool) -> Text? {
+  if not notes.is_empty() { @record.add(:notes(notes)) }
+  if not is_last and Clock.monotonic() - @saved_at < time_between_saves { return none }
+
+  var news: Text? = none
+  tasks.uncanceled(forever, () => @record.save(is_last)) catch e {
+    if not @has_failed { news = "{e.reason}" }
+    @has_failed = true
+  }
+
+  @saved_at = Clock.monotonic()
+  news
+}
+
+// It may be in the tree, so the lookup is left to a thread that can be abandoned.
+fn working_folder() -> Text {
+  tasks.uncanceled(
+    time_to_find_working_folder,
+    () => cores.without_blocking(() => io.real_path(".")),
+  ) catch e {
+    fail Refusal.cannot_keep(match e {
+      io.Error(error) => "the working folder can't be found ({error.reason})"
+      cores.Interrupted(_) => "the working folder doesn't answer"
+    })
+  }
+}
+
+// This goes by the spelling alone, since looking through links would touch the tree.
+fn absolute(path: Str, here: Str) -> Text {
+  whole = if path.starts_with("/") { "{path}" } else { "{here}/{path}" }
+  var names = List<Text>()
+  for name in whole.split('/') {
+    match name {
+      "" | "." => {}
+      ".." => _ = names.pop()
+      else => names.push(name)
+    }
+  }
+
+  "/" + names.join("/")
+}
+
+fn is_within(path: Str, folder: Str) -> Bool { "{path}/".starts_with("{folder.trim_suffix("/")}/") }
+
+expect absolute("./a//b/../c/", "/here") == "/here/a/c" and absolute(".", "/here") == "/here"
+expect absolute("../../..", "/here") == "/" and absolute("//a/...", "/here") == "/a/..."
+expect is_within("/top/a", "/top") and is_within("/top", "/top") and is_within("/a", "/")
+expect not is_within("/top.rec", "/top") and not is_within("/", "/top")
