@@ -3,7 +3,9 @@ import sim
 import system
 import tasks
 import unix
-import server/scenarios { read_file_bytes, run_command, set_disk_fault, start_command, write_file }
+import server/scenarios {
+  kill, power_loss, read_file_bytes, run_command, set_disk_fault, start_command, write_file,
+}
 import ./protocol { Message, Progress }
 import ./totals { Facts }
 
@@ -393,5 +395,101 @@ test "a file that can't be the record is refused, and left as it was" with scena
 
     set_disk_fault(:full)
     expect_refused("top --record kept", "kept", "can't keep")
+  })
+}
+
+test "three runs try all six entries of a dead folder" with scenarios {
+  with_tree(() => {
+    for name in ["d", "e", "f"] { write_file("top/photos/{name}", "") }
+    for tried in [2, 4, 6] {
+      run = run_command("top --record kept --stall branch=photos --branch-after 2 --helpers 1")
+      expect run.stdout.contains("of {tried} entries tried, {tried} stalled; given up")
+    }
+  })
+}
+
+test "an error is asked about again in each run, and adds up" with scenarios {
+  with_tree([("b", :refuses(:denied))], () => {
+    _ = run_command("top --record kept")
+    run = run_command("top --record kept")
+    expect run.stdout.contains("b     entry failed (access is denied) 2 times; given up")
+    expect run.stdout.ends_with("Incomplete: 7 entries counted, 1 part unsurveyed.\n")
+  })
+}
+
+test "what was counted or listed stays so, even if it has changed" with scenarios {
+  with_tree(() => {
+    _ = run_command("top/old --record kept --stall entry=1999/tax")
+    write_file("top/old/new", "unseen")
+    run = run_command("top/old --record kept")
+    expect run.stdout.contains("16 B\n\nResumed with 1 entry already counted.\n")
+    expect run.stdout.ends_with("Complete: 2 entries counted.\n")
+  })
+}
+
+type Stop = interrupt | kill | power_cut
+
+test "a survey whose helpers are all stalled has saved what it found" with scenarios {
+  with_tree(() => {
+    process = start_command("top --record kept --timeout 1h --stall opening=photos")
+    stop = each(Stop.all)
+    _ = tasks.sleep(if stop == :interrupt { 500ms } else { 3s })
+    match stop {
+      :interrupt => {
+        process.signal(:int)
+        expect process.wait_for_exit(1s) == 130
+      }
+      :kill => kill()
+      :power_cut => power_loss()
+    }
+
+    run = run_command("top --record kept")
+    expect run.exit_code == 0
+    expect run.stdout.contains("31 B\n\nResumed with 5 entries already counted.\n\nThis was a")
+  })
+}
+
+test "a survey that breaks down is saved" with scenarios {
+  scenarios.run(main, autostart: false, other_programs: _ => go_astray("junk\n"), () => {
+    expect run_command("top --record kept --helpers 1").exit_code == 2
+    expect run_command("top --record kept --helpers 1").stdout.contains("Resumed with 1 entry")
+  })
+}
+
+test "a record is in use only while its survey runs" with scenarios {
+  with_tree(() => {
+    process = start_command("top --record kept --stall entry=note")
+    _ = tasks.sleep(5s)
+    expect_refused("top --record ./kept", "kept", "in use")
+    expect process.wait_for_exit(1m) == 1 and run_command("top --record kept").exit_code == 0
+  })
+}
+
+test "of surveys that start on one new record together, just one goes ahead" with scenarios {
+  with_tree(() => {
+    runs = simulate(only: [], () => {
+      tasks.map_index(
+        3,
+        _ => run_command("top/old --record kept --helpers 1 --retries 0 --stall opening=."),
+      )
+    })
+
+    expect runs.count(run => run.exit_code == 1) == 1
+    expect runs.count(run => run.exit_code == 2 and run.stderr.contains("in use")) == 2
+  })
+}
+
+test "a save that fails midway is announced once, and the survey goes on" with scenarios {
+  with_tree(() => {
+    process = start_command("top --record kept --stall opening:2=photos")
+    _ = tasks.sleep(5s)
+    set_disk_fault(each(scenarios.DiskFault.full, :error))
+    expect process.wait_for_exit(1m) == 2
+    expect process.stderr().count("can't keep") == 1
+    expect process.stdout().ends_with("Complete: 8 entries counted.\n")
+
+    set_disk_fault(:ok)
+    run = run_command("top --record kept")
+    expect run.exit_code == 0 and run.stdout.contains("31 B\n\nResumed with 5 entries")
   })
 }

@@ -135,9 +135,33 @@ def a_close_that_hangs_is_blamed_on_its_folder_and_loses_no_answer():
     )
 
 
-def only_helpers_touch_the_tree():
+def what_failed_in_an_earlier_run_has_recovered_once_it_answers():
+    for call, fault, name, row in [
+        (ASK, "error=EIO", "e3", "e3 entry failed (input/output error); recovered"),
+        (LIST, "error=EIO", "top/sub", "sub listing failed (input/output error); recovered"),
+    ]:
+        survey = "top --record=failed --retries=0"
+        assert survey_with(call, fault, name, survey=survey)[0] == 1
+        expect(strace(survey=survey), 0, [], row, "bytes in files 255 255 B", "Complete: 9 entries counted.")
+        os.remove("failed")
+
+
+def a_working_folder_that_hangs_is_not_waited_for():
+    # strace keeps the surveyor from being collected until the delay is over, so this one has to end.
+    run = survey_with(OPEN, "delay_enter=13s", ".", survey="top --record=unplaced")
+    expect(run, 2, ["survey: can't keep the survey in unplaced: the working folder doesn't answer"])
+
+
+def a_complete_record_opens_nothing():
+    for _ in range(2):
+        expect(strace("--trace=%file", survey="top --record=complete"), 0, [], "Complete: 9 entries counted.")
+    visits = [line for line in Path("trace").read_text().splitlines() if '"top' in line and "execve(" not in line]
+    assert not visits, visits
+
+
+def only_helpers_touch_the_tree(survey):
     # The compiler checks our own code for this, but not the runtime that starts it.
-    expect(strace("--trace=%file", survey="top"), 0, [], "Complete: 9 entries counted.")
+    expect(strace("--trace=%file", survey=survey), 0, [], "Complete: 9 entries counted.")
     calls = [line.split(maxsplit=1) for line in Path("trace").read_text().splitlines()]
     surveyor = calls[0][0]
     helpers = {pid for pid, call in calls if "--as-helper" in call}
@@ -162,4 +186,11 @@ a_folder_that_will_not_open_is_given_up_after_its_retries()
 names_that_each_replacement_lists_again_count_once()
 whichever_call_hangs_the_blame_goes_to_what_it_was_about()
 a_close_that_hangs_is_blamed_on_its_folder_and_loses_no_answer()
-only_helpers_touch_the_tree()
+what_failed_in_an_earlier_run_has_recovered_once_it_answers()
+only_helpers_touch_the_tree("top")
+only_helpers_touch_the_tree("top --record=kept")
+os.mkdir("records")
+os.symlink("records", "linked")
+only_helpers_touch_the_tree("top --record=linked/kept")
+a_working_folder_that_hangs_is_not_waited_for()
+a_complete_record_opens_nothing()
