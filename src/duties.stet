@@ -92,6 +92,31 @@ pub spec fn Survey.is_exhausted(self) -> Bool {
   }
 }
 
+pub spec fn Survey.has_all_its_tries(self) -> Bool {
+  every node in @nodes { node.folder.has_all_its_tries() }
+}
+
+spec fn Survey.are_waiting(self, place: FolderId, pieces: [Names]) -> Bool {
+  Int(place) < @nodes.size and every names in pieces {
+    every name in names { @nodes[place].folder.ledger.waiting.has(name) }
+  }
+}
+
+spec fn Piece.repeats_nothing(self, nodes: [Node]) -> Bool {
+  Int(@place) < nodes.size and match @work {
+    :list => not nodes[Int(@place)].folder.ledger.is_fully_listed
+    :examine(names) => every name in names {
+      not nodes[Int(@place)].folder.ledger.has_counted(name)
+    }
+  }
+}
+
+// No queued work is a finished listing, or has an entry that was counted.
+pub spec fn Survey.queues_nothing_counted(self) -> Bool {
+  (every piece in @fresh { piece.repeats_nothing(@nodes) })
+    and (every piece in @leftovers { piece.repeats_nothing(@nodes) })
+}
+
 pub proof fn nothing_left_is_exhausted(survey: Survey) {
   require survey.has_nothing_queued()
   require every duty: Duty { not survey.is_loose(duty) }

@@ -76,6 +76,15 @@ pub spec fn Folder.is_exhausted(self, policy: Policy) -> Bool {
   (@ledger.is_fully_listed or @listing.left(policy.retries) <= 0) and @has_tried_its_entries(policy)
 }
 
+// Nothing has used a try, or counts toward calling the folder dead.
+pub spec fn Folder.has_all_its_tries(self) -> Bool {
+  @opening.causes.is_empty()
+    and @listing.causes.is_empty()
+    and @closing.causes.is_empty()
+    and @stall_run == 0
+    and every _, tries in @suspects { tries.causes.is_empty() }
+}
+
 // The most tries that the listing can still get, whatever it finds.
 spec fn Folder.most_listings_left(self, retries: Int) -> Int {
   if @listing.causes.size >= 100 { return @listing.left(retries) }
@@ -105,6 +114,11 @@ pub fn Folder.found(edit self, names: [Text]) -> List<Names> {
       or (not @suspects.has(name) and any piece in result { piece.has(name) })
   }
 
+  // A listing that's taken up again doesn't bring back what was counted.
+  claim every piece in result {
+    every name in piece { not @ledger.has_counted(name) }
+  }
+
   var new_names = List<Text>()
   for name in names {
     invariant every other in @ledger.waiting {
@@ -120,13 +134,37 @@ pub fn Folder.found(edit self, names: [Text]) -> List<Names> {
 
 // The entries that are waiting and haven't stalled, in pieces to examine.
 pub fn Folder.unsuspected(self) -> List<Names> {
+  claim every name in @ledger.waiting {
+    @suspects.has(name) or any piece in result { piece.has(name) }
+  }
+
+  claim every piece in result {
+    every name in piece { @ledger.waiting.has(name) }
+  }
+
   share_out(@ledger.waiting.keys().filter(name => not @suspects.has(name)))
 }
 
 // The entries that are waiting and have stalled, each in a piece of its own.
 pub fn Folder.waiting_suspects(self) -> List<Names> {
+  claim every name in @ledger.waiting {
+    if @suspects.has(name) {
+      any piece in result { piece == [name] }
+    }
+  }
+
+  claim every piece in result {
+    every name in piece { @ledger.waiting.has(name) }
+  }
+
   var pieces = List<Names>()
   for name, _ in @suspects {
+    invariant every other in @ledger.waiting {
+      if @suspects.has(other) and not _rest.has(other) {
+        any piece in pieces { piece == [other] }
+      }
+    }
+
     if @ledger.waiting.has(name) { pieces.push([name]) }
   }
 
@@ -134,6 +172,10 @@ pub fn Folder.waiting_suspects(self) -> List<Names> {
 }
 
 fn share_out(names: [Text]) -> List<Names> {
+  claim every piece in result {
+    every name in piece { names.has(name) }
+  }
+
   claim every name in names {
     any piece in result { piece.has(name) }
   }
@@ -289,6 +331,11 @@ pub fn Folder.holds_back(self, name: Text, branch_after: BranchLimit) -> Bool {
 // Takes in trouble from an earlier run. An entry that gave an error is left waiting, to be asked
 // about again. Returns false if it's about an entry that couldn't have been asked about.
 pub fn Folder.recall(edit self, incident: Incident) -> Bool {
+  claim if (old self).has_all_its_tries() { @has_all_its_tries() }
+
+  // An entry that stalled is never held back.
+  claim if result and incident is :failed_to_examine(name, :stalled) { @suspects.has(name) }
+
   match incident {
     :failed_to_open(cause) => @opening.recall(cause)
     :failed_to_list(cause) => @listing.recall(cause)

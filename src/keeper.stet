@@ -4,7 +4,7 @@ import io
 import tasks
 import ./journal { Note }
 import ./record { Record, Refusal }
-import ./survey { Survey }
+import ./survey { Duty, Survey }
 
 // With the pool's longest wait, this leaves a save three of the five seconds that a kill may lose.
 const time_between_saves = 1s
@@ -28,6 +28,11 @@ pub fn Keeper.open(
   is_rehearsal: Bool,
   edit survey: Survey,
 ) -> Keeper {
+  claim if (old survey).has_all_its_tries() { survey.has_all_its_tries() }
+  claim if succeeds {
+    survey.queues_nothing_counted() and every duty: Duty { not survey.is_loose(duty) }
+  }
+
   here = if file.starts_with("/") and top.starts_with("/") { "/" } else { working_folder() }
   folder = absolute(top, here)
   if is_within(absolute(file, here), folder) { fail Refusal.inside }

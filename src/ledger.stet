@@ -36,6 +36,10 @@ pub spec fn Ledger.has_subfolder(self, name: Text) -> Bool {
   any entry in @counted { entry.name == name and entry.facts.kind == :folder }
 }
 
+pub spec fn Ledger.has_counted(self, name: Text) -> Bool {
+  any entry in @counted { entry.name == name }
+}
+
 // Whether a listing can no longer bring this name in as a new one.
 pub spec fn Ledger.has_seen(self, name: Text) -> Bool {
   @is_fully_listed or @waiting.has(name) or @answered.has(name)

@@ -12,7 +12,7 @@ import ./pool { Pool }
 import ./record { Record }
 import ./rehearsal { Rehearsal, Rule }
 import ./report
-import ./survey { Survey }
+import ./survey { Duty, Survey }
 
 // Counts what's below FOLDER without hanging on it, and shows where the storage stalls.
 data Options {
@@ -49,6 +49,10 @@ fn say(message: Str) { io.print_error("survey: {message}") }
 
 fn start_survey(options: Options) -> Outcome {
   claim never uses files except [Keeper.open, run_survey]
+  claim if options.record is none { Keeper.open never called }
+
+  // Nothing is surveyed or reported after a refusal.
+  claim before run_survey { options.record is none or Keeper.open returned _ }
 
   var survey = Survey.new(Policy { retries: options.retries, branch_after: options.branch_after })
   var keeper: Keeper? = none
@@ -76,11 +80,14 @@ fn keep(edit keeper: Keeper?, take notes: List<Note>, is_last: Bool) {
 
 // Reports what it has found, even if it's stopped early.
 fn run_survey(options: Options, take survey: Survey, take keeper: Keeper?) -> Outcome {
+  proved require every duty: Duty { not survey.is_loose(duty) }
+
   // Only helpers touch the tree. Starting one uses just this program's own file.
   claim never uses files except [exec.start, Record.save]
 
   // However the survey ends, what it found isn't thrown away.
   claim report.write called and io.write_stdout called
+  claim if old keeper is not none { Record.save(is_last: true) called }
 
   top = options.folder.text()
   var pool = Pool.new(options.helpers, options.timeout, Rehearsal.new(options.stall))

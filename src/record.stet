@@ -129,6 +129,13 @@ pub fn Record.add(edit self, section: Section) { @unsaved.append(section.encode(
 
 // If this fails, the file still has what was saved before, and the next save tries the rest again.
 pub fn Record.save(edit self, is_last: Bool) {
+  // The header never counts a byte that a power cut could still lose.
+  claim before Record.write_header(_, header) {
+    header.size == (old @header).size
+      or (io.File.write_at(at: (old @header).end()) returned _
+        and after io.File.write_at returned _ { io.File.sync returned _ })
+  }
+
   if @unsaved.is_empty() and (@header.is_closed or not is_last) { return }
   if @header.is_closed { @write_header(Header { ..@header, is_closed: false }) }
   if @has_torn_end {

@@ -10,6 +10,12 @@ pub fn Survey.take_notes(edit self) -> List<Note> { replace(edit @notes, []) }
 // Takes in a note from an earlier run, or returns false if no run could have made it. Names and
 // answers go through the ledger as a helper's do, so no notes can make anything count twice.
 pub fn Survey.recall(edit self, note: Note) -> Bool {
+  claim if (old self).has_all_its_tries() { @has_all_its_tries() }
+  claim if result and note.news is :listed { @is_fully_listed(note.place) }
+  claim if result and note.news is :counted(name, _) {
+    @nodes[note.place].folder.ledger.has_counted(name)
+  }
+
   if note.place >= @nodes.size { return false }
   place = FolderId.at(@nodes, note.place)
   match note.news {
@@ -27,12 +33,28 @@ pub fn Survey.recall(edit self, note: Note) -> Bool {
 
 // Queues just what the recalled notes leave unsurveyed, and makes notes from now on.
 pub fn Survey.resume(edit self) {
+  claim every duty: Duty { not @is_loose(duty) }
+  claim @queues_nothing_counted()
+
   @is_kept = true
   @fresh = []
-  for at in 0..@nodes.size { @queue_unsurveyed(FolderId.at(@nodes, at)) }
+  @leftovers = Deque()
+  for at in 0..@nodes.size {
+    invariant @queues_nothing_counted()
+    invariant every duty: Duty {
+      if @owes(duty) and Int(duty.place) < at { @is_queued(duty) }
+    }
+
+    @queue_unsurveyed(FolderId.at(@nodes, at))
+  }
 }
 
 fn Survey.queue_unsurveyed(edit self, place: FolderId) {
+  claim if (old self).queues_nothing_counted() { @queues_nothing_counted() }
+  claim every duty: Duty {
+    if (old self).is_queued(duty) or (duty.place == place and @owes(duty)) { @is_queued(duty) }
+  }
+
   if not @nodes[place].folder.ledger.is_fully_listed {
     listing = Piece { place, work: :list }
     is_retry =

@@ -92,6 +92,7 @@ pub data OutOfTurn {}
 
 pub fn Survey.new(policy: Policy) -> Survey {
   claim every duty: Duty { not result.is_loose(duty) }
+  claim result.has_all_its_tries()
 
   var survey = Survey { policy, nodes: [Node { parent: none, name: "" }] }
   survey.fresh.push(Piece { place: FolderId.at(survey.nodes, 0), work: :list })
@@ -190,6 +191,10 @@ fn Survey.release_held(edit self, place: FolderId) {
 }
 
 fn Survey.queue_fresh(edit self, place: FolderId, take pieces: List<Names>) {
+  claim if (old self).queues_nothing_counted() and @are_waiting(place, old pieces) {
+    @queues_nothing_counted()
+  }
+
   claim every duty: Duty {
     if (old self).is_queued(duty) or are_covering(old pieces, place, duty) { @is_queued(duty) }
   }
@@ -198,6 +203,10 @@ fn Survey.queue_fresh(edit self, place: FolderId, take pieces: List<Names>) {
 }
 
 fn Survey.queue_leftovers(edit self, place: FolderId, pieces: [Names]) {
+  claim if (old self).queues_nothing_counted() and @are_waiting(place, pieces) {
+    @queues_nothing_counted()
+  }
+
   claim every duty: Duty {
     if (old self).is_queued(duty) or are_covering(pieces, place, duty) { @is_queued(duty) }
   }
