@@ -40,7 +40,6 @@ pub fn Survey.resume(edit self) {
   @fresh = []
   @leftovers = Deque()
   for at in 0..@nodes.size {
-    invariant @queues_nothing_counted()
     invariant every duty: Duty {
       if @owes(duty) and Int(duty.place) < at { @is_queued(duty) }
     }
