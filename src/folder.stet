@@ -333,7 +333,8 @@ pub fn Folder.holds_back(self, name: Text, branch_after: BranchLimit) -> Bool {
 pub fn Folder.recall(edit self, incident: Incident) -> Bool {
   claim if (old self).has_all_its_tries() { @has_all_its_tries() }
 
-  // An entry that stalled is never held back.
+  // An entry that failed is never passed off as untried, and one that stalled is never held back.
+  claim if result and incident is :failed_to_examine(name, _) { @has_tried(name) }
   claim if result and incident is :failed_to_examine(name, :stalled) { @suspects.has(name) }
 
   match incident {
@@ -359,6 +360,9 @@ pub fn Folder.recall(edit self, incident: Incident) -> Bool {
 
 // Whether an entry that's waiting has been asked about, in any run.
 pub fn Folder.has_tried(self, name: Text) -> Bool {
+  // The claims about gaps rely on this.
+  claim result == (@suspects.has(name) or @earlier_errors.has(name))
+
   @suspects.has(name) or @earlier_errors.has(name)
 }
 
