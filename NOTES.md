@@ -35,4 +35,4 @@
 - A FILE that's FOLDER itself is "inside". One that isn't a regular file gets "can't keep", and so does a read-only record, even a complete one.
 - A record that was cut short is damaged, and so is one with bytes added, unless its last run never made its final save.
 - A save that fails is announced once, and tried again with each later one. The exit code is 2 even if one of those works, unless a signal ends the run.
-- If FILE or FOLDER is relative, and the working folder is gone or doesn't answer in 10 seconds, that's "can't keep".
+- If FILE or FOLDER is relative, and a helper can't find the working folder's path in 10 seconds, that's "can't keep".

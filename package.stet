@@ -1,9 +1,9 @@
 stet 55 sha384:26ddffcae810c9e652173bd82c143449b901fbec22662ef3d37be99e9c436ea6b13803723d2f2c6d0cbd96cded67af8a
 
 limits src/main.stet
-  may read $SURVEY_FOLDER, .
+  may read $SURVEY_FOLDER
   may edit $--record
   may run /proc/self/exe --as-helper -- *
-  only src/helper, src/keeper, src/record may use files.read
+  only src/helper, src/record may use files.read
   only src/record may use files except files.read
   only src/pool may use programs

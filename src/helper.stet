@@ -16,6 +16,9 @@ pub fn serve(top: Path) {
   io.each_stdin_line(line => perform(top, Job.parse(line), progress => send(:progress(progress))))
 }
 
+// Prints the folder's absolute path.
+pub fn locate(folder: Path) { io.write_stdout(io.real_path(folder)) }
+
 // Nothing is buffered, or a stall would be blamed on an earlier step.
 fn send(message: Message) { io.write_stdout(message.line()) }
 

@@ -1,15 +1,13 @@
 // Keeps a survey in the file that --record names: whether it may, and when it's saved.
-import cores
 import io
 import tasks
 import ./journal { Note }
+import ./pool
 import ./record { Record, Refusal }
 import ./survey { Duty, Survey }
 
 // With the pool's longest wait, this leaves a save three of the five seconds that a kill may lose.
 const time_between_saves = 1s
-
-const time_to_find_working_folder = 10s
 
 pub type Keeper {
   pub readonly file: Text,
@@ -90,17 +88,9 @@ pub fn Keeper.keep(edit self, take notes: List<Note>, is_last: Bool) -> Text? {
   news
 }
 
-// It may be in the tree, so the lookup is left to a thread that can be abandoned.
 fn working_folder() -> Text {
-  tasks.uncanceled(
-    time_to_find_working_folder,
-    () => cores.without_blocking(() => io.real_path(".")),
-  ) catch e {
-    fail Refusal.cannot_keep(match e {
-      io.Error(error) => "the working folder can't be found ({error.reason})"
-      cores.Interrupted(_) => "the working folder doesn't answer"
-    })
-  }
+  pool.find_working_folder()
+    else fail Refusal.cannot_keep("no helper could find the working folder")
 }
 
 // This goes by the spelling alone, since looking through links would touch the tree.

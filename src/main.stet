@@ -117,17 +117,22 @@ fn run_survey(options: Options, take survey: Survey, take keeper: Keeper?) -> Ou
   if has_broken_down { :broke_down } else { :incomplete }
 }
 
+// The limits name a variable and not FOLDER, which a helper only has for `ps` to show. When the
+// runtime follows a link it looks up every place that they name, which could hang the surveyor.
+fn run_helper() -> u8 {
+  folder = Env.get("SURVEY_FOLDER")
+    else return io.report(Outcome.broke_down.exit_code, "survey: only a survey starts helpers")
+  is_locating = Env.get("SURVEY_ERRAND") is some(errand) and errand == "locate"
+  (if is_locating { helper.locate("{folder}") } else { helper.serve("{folder}") }) catch e {
+    return io.report(Outcome.broke_down.exit_code, "{e}")
+  }
+
+  0
+}
+
 fn main() -> u8 {
   options = cli.read<Options>("survey") catch e { return cli.report(e) }
-  if options.as_helper {
-    // The limits name this variable and not FOLDER, which is only there for `ps` to show. When the
-    // runtime follows a link it looks up every place that they name, which could hang the surveyor.
-    top = Env.get("SURVEY_FOLDER")
-      else return io.report(Outcome.broke_down.exit_code, "survey: only a survey starts helpers")
-    helper.serve("{top}") catch e { return io.report(Outcome.broke_down.exit_code, "{e}") }
-
-    return 0
-  }
+  if options.as_helper { return run_helper() }
 
   (outcome, received) = sockets.until_signal(
     [:int, :term],

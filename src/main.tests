@@ -451,8 +451,10 @@ test "a survey whose helpers are all stalled has saved what it found" with scena
 
 test "a survey that breaks down is saved" with scenarios {
   scenarios.run(main, autostart: false, other_programs: _ => go_astray("junk\n"), () => {
-    expect run_command("top --record kept --helpers 1").exit_code == 2
-    expect run_command("top --record kept --helpers 1").stdout.contains("Resumed with 1 entry")
+    // With full paths, these fake helpers aren't asked for the working folder.
+    command = "/here/top --record /here/kept --helpers 1"
+    expect run_command(command).exit_code == 2
+    expect run_command(command).stdout.contains("Resumed with 1 entry")
   })
 }
 

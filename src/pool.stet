@@ -13,6 +13,8 @@ import ./tries { Cause }
 // A helper that's slow to start says nothing about the tree, so it isn't held to a short timeout.
 const least_time_to_start = 30s
 
+const time_to_find_working_folder = 10s
+
 // A process that's stuck in the kernel may outlast SIGKILL, so it isn't waited for.
 const disposal = exec.StopOptions { signal: :kill, grace: 0s, after_kill: 1s }
 
@@ -129,7 +131,7 @@ fn Pool.start_helper(edit self, top: system.Setting) {
     error: :pipe,
     group: :new_group,
     argv0: "survey",
-    settings: [exec.EnvVar { name: "SURVEY_FOLDER", value: top }],
+    settings: helper_settings("jobs", top),
     input_permit: exec.any_input(),
   }
 
@@ -142,6 +144,35 @@ fn Pool.start_helper(edit self, top: system.Setting) {
   }
 
   @next_key += 1
+}
+
+fn helper_settings(errand: system.Setting, folder: system.Setting) -> List<exec.EnvVar> {
+  [
+    exec.EnvVar { name: "SURVEY_ERRAND", value: errand },
+    exec.EnvVar { name: "SURVEY_FOLDER", value: folder },
+  ]
+}
+
+// It may be in the tree, so even looking up its path is left to a helper.
+pub fn find_working_folder() -> Text? {
+  options = exec.Start {
+    error: :discard,
+    argv0: "survey",
+    settings: helper_settings("locate", "."),
+  }
+
+  run = tasks.uncanceled(forever, () => {
+    exec.run(
+      "/proc/self/exe --as-helper -- .",
+      options,
+      time_to_find_working_folder,
+      stop: disposal,
+    )
+  }) catch _ {
+    return none
+  }
+
+  copy (try run.output_if_ok()).utf8()
 }
 
 fn Pool.hand_out_jobs(edit self, edit survey: Survey) {

@@ -147,9 +147,8 @@ def what_failed_in_an_earlier_run_has_recovered_once_it_answers():
 
 
 def a_working_folder_that_hangs_is_not_waited_for():
-    # strace keeps the surveyor from being collected until the delay is over, so this one has to end.
-    run = survey_with(OPEN, "delay_enter=13s", ".", survey="top --record=unplaced")
-    expect(run, 2, ["survey: can't keep the survey in unplaced: the working folder doesn't answer"])
+    run = survey_with(OPEN, HANG, ".", survey="top --record=unplaced")
+    expect(run, 2, ["survey: can't keep the survey in unplaced: no helper could find the working folder"])
 
 
 def a_complete_record_opens_nothing():

@@ -9,10 +9,10 @@ import time
 from pathlib import Path
 
 
-def start(*arguments, file_size=None):
+def start(*arguments, file_size=None, cwd=None):
     limit = None if file_size is None else lambda: resource.setrlimit(resource.RLIMIT_FSIZE, (file_size, file_size))
     command = [os.environ["PROGRAM"], *arguments]
-    return subprocess.Popen(command, stdout=subprocess.PIPE, stderr=subprocess.STDOUT, text=True, preexec_fn=limit)
+    return subprocess.Popen(command, stdout=subprocess.PIPE, stderr=subprocess.STDOUT, text=True, preexec_fn=limit, cwd=cwd)
 
 
 def finish(surveyor, exit_code, *phrases):
@@ -39,6 +39,7 @@ def any_name_survives():
     finish(start(*kept, "--timeout=1s", "--retries=0", "--branch-after=2", b"--stall=branch=" + folder), 1)
     resumed = finish(start(*kept), 0, "Resumed with 1 entry", "Complete: 7 entries")
     assert totals(resumed) == totals(finish(start(top), 0))
+    finish(start(".", b"--record=../odd\xfd", cwd=top), 0, "Resumed with 7 entries")
 
 
 def a_record_is_free_as_soon_as_its_surveyor_is_killed():
