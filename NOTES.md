@@ -1,8 +1,8 @@
 # Notes
 
 ## Open questions
-- **Does an entry that only gave an error in an earlier run count toward `--branch-after` if it now stalls?** The ticket lets off just those that stalled. So this one counts, and can be held back like an untried one, which leaves it "unresolved". Otherwise a large folder that went from failing to hanging could take days.
-- **Is "slow branch" itself earlier trouble for the map to keep?** It's taken as a verdict on the counts of all runs together. So the line goes once most of the folder's entries have answered without a stall, as it does within one run. Each entry's own trouble stays.
+- **May the `--unsurveyed` list be written inside FOLDER, or over the record?** The ticket says to replace what's there, but rules 6, 7 and 10 outrank it. So both get "can't write", after the report. Whether it's inside is judged as for a record, without looking through links.
+- **Does a report that doesn't reach its reader count as printed?** It does if the reader stopped reading, as `head` does, so the list is written. If standard output fails in any other way, the old list stays.
 
 ## Rules that must always hold
 1. No entry is counted twice, however many helpers report it.
@@ -16,6 +16,8 @@
 9. The storage is never asked again for an answer or a finished listing that the record has counted.
 10. A kill or a power cut loses at most the last five seconds' findings, and leaves a record that can be used.
 11. A refused record is left unchanged, and nothing is surveyed.
+12. The `--unsurveyed` list names all that the report calls unsurveyed, each path once, and nothing else.
+13. Its file is never left with only part of a list.
 
 ## Other rules
 - The totals are of what's below the surveyed folder, which isn't counted itself. Bytes are the apparent sizes of regular files, and each hard link counts as a file.
@@ -32,7 +34,11 @@
 - In the report, control characters, backslashes and bytes that aren't UTF-8 are written as `\xNN`.
 - A `--stall` rule that matched nothing is pointed out on standard error.
 - An entry whose helper died in an earlier run is resumed like one that stalled.
-- A FILE that's FOLDER itself is "inside". One that isn't a regular file gets "can't keep", and so does a read-only record, even a complete one.
+- An entry that only gave an error in an earlier run counts toward `--branch-after` if it now stalls. It can be held back like an untried one, which leaves it "unresolved".
+- "Slow branch" is judged on the counts of all runs together, so that line goes once most of the folder's entries have answered without a stall. Each entry's own trouble stays.
+- A record that's FOLDER itself is "inside". One that isn't a regular file gets "can't keep", and so does a read-only record, even a complete one.
 - A record that was cut short is damaged, and so is one with bytes added, unless its last run never made its final save.
 - A save that fails is announced once, and tried again with each later one. The exit code is 2 even if one of those works, unless a signal ends the run.
-- If FILE or FOLDER is relative, and a helper can't find the working folder's path in 10 seconds, that's "can't keep".
+- If the record or FOLDER is relative, and a helper can't find the working folder's path in 10 seconds, that's "can't keep". For the list it's "can't write", but only if that path is needed to tell whether the list is inside FOLDER.
+- If FOLDER ends in several slashes and its own listing is unfinished, the list gives it with just one. The paths below it are spelled as in the report.
+- The list goes to a regular file, a link to one, or /dev/null. A pipe or any other device gets "can't write", since it could be left with part of a list.
