@@ -16,9 +16,9 @@ pub type Fate = recovered | harmless | given_up | unresolved
 pub data Gap { path: List<Text>, missing: Missing }
 
 pub type Missing =
-  | entry          // It wasn't examined, so it may be a folder with more below it.
-  | listing        // This folder may have more entries than were listed.
-  | untried(Size)  // This many of the folder's listed entries were never asked about.
+  | entry                // It wasn't examined, so it may be a folder with more below it.
+  | listing              // This folder may have more entries than were listed.
+  | untried(List<Text>)  // The folder listed these entries, and they were never asked about.
 
 spec fn is_fully_surveyed(folder: Folder) -> Bool {
   folder.ledger.is_fully_listed and folder.ledger.waiting.is_empty() and folder.refusals.is_empty()
@@ -49,8 +49,8 @@ pub fn Findings.of(survey: Survey) -> Findings {
   var findings = Findings {}
   for id: FolderId, node in survey.nodes {
     findings.totals.add(node.folder.ledger.totals)
-    for gap in gaps_in(node.folder) {
-      findings.gaps.push(Gap { ..gap, path: survey.path_of(id) + gap.path })
+    for gap in take gaps_in(node.folder) {
+      findings.gaps.push(Gap { path: survey.path_of(id) + gap.path, missing: take gap.missing })
     }
 
     for spot in spots_in(node.folder, survey.policy) {
@@ -79,18 +79,22 @@ fn gaps_in(folder: Folder) -> List<Gap> {
 
   spec never_tried = folder.ledger.waiting.count(name => not folder.has_tried(name))
   claim never_tried == 0 or any gap in result {
-    gap.path.is_empty() and gap.missing is :untried(count) and count == never_tried
+    gap.path.is_empty() and gap.missing is :untried(names) and names.size == never_tried
   }
 
   var gaps = List<Gap>()
   if not folder.ledger.is_fully_listed { gaps.push(Gap { path: [], missing: :listing }) }
   for name, _ in folder.refusals { gaps.push(Gap { path: [name], missing: :entry }) }
+  var untried = List<Text>()
   for name in folder.ledger.waiting {
-    if folder.has_tried(name) { gaps.push(Gap { path: [name], missing: :entry }) }
+    if folder.has_tried(name) {
+      gaps.push(Gap { path: [name], missing: :entry })
+    } else {
+      untried.push(name)
+    }
   }
 
-  untried = folder.ledger.waiting.count(name => not folder.has_tried(name))
-  if untried > 0 { gaps.push(Gap { path: [], missing: :untried(untried) }) }
+  if not untried.is_empty() { gaps.push(Gap { path: [], missing: :untried(untried) }) }
   gaps
 }
 

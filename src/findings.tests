@@ -109,6 +109,10 @@ test "the findings are exactly what the faults allow" (
   })
 }
 
+fn Gap.with_sorted_names(self) -> Gap {
+  if @missing is :untried(names) { Gap { ..self, missing: :untried(names.sorted()) } } else { self }
+}
+
 // The totals and gaps say just what has been heard, and each step that failed is on the map.
 fn expect_accounts_for(history: History, tree: Tree, findings: Findings) {
   answered = tree.entries.filter(entry => history.answered_at(entry.path) is not none)
@@ -117,14 +121,14 @@ fn expect_accounts_for(history: History, tree: Tree, findings: Findings) {
 
   var gaps = List<Gap>()
   for folder in [tree.entries[0]] + answered.filter(entry => entry.is_folder()) {
-    var untried = 0
+    var untried = List<Text>()
     for path in history.listed_in(folder.path) {
       is_answered = history.answered_at(path) is not none
       if is_answered and tree.at(path).answer is :facts(_) { continue }
       if is_answered or not history.causes(Step { action: :examine, path }).is_empty() {
         gaps.push(Gap { path, missing: :entry })
       } else {
-        untried += 1
+        untried.push(path[path.size - 1])
       }
     }
 
@@ -132,12 +136,12 @@ fn expect_accounts_for(history: History, tree: Tree, findings: Findings) {
       gaps.push(Gap { path: folder.path, missing: :listing })
     }
 
-    if untried > 0 {
-      gaps.push(Gap { path: folder.path, missing: :untried(untried) })
+    if not untried.is_empty() {
+      gaps.push(Gap { path: folder.path, missing: :untried(untried.sorted()) })
     }
   }
 
-  expect findings.gaps == gaps.sorted_by(gap => gap.path[..])
+  expect findings.gaps.map(gap => gap.with_sorted_names()) == gaps.sorted_by(gap => gap.path[..])
 
   for step in tree.failures {
     expect history.causes(step).is_empty() or findings.spots.any(spot => {
@@ -236,7 +240,7 @@ test "a branch is given up only once enough entries have used all their retries"
   var tree = flat_tree(stalls)
   findings = tree.run_survey(Policy { retries, branch_after: 2 + slack }, 1 + more_helpers)
   lost = findings.gaps.filter(gap => gap.missing == :entry)
-  untried = findings.gaps.sum(gap => if gap.missing is :untried(count) { count } else { 0 })
+  untried = findings.gaps.sum(gap => if gap.missing is :untried(names) { names.size } else { 0 })
 
   expect findings.totals.files + lost.size + untried == stalls.size
   expect lost.all(gap => tree.failures.count(step => step.path == gap.path) == 1 + retries)
@@ -248,7 +252,8 @@ test "a dead folder costs a few stalls, however large it is" {
   findings = tree.run_survey(Policy { retries: 2, branch_after: 5 }, 1)
   expect tree.failures.size == 15
   expect findings.spots[0] == Spot { path: [], trouble: :slow_branch(5, 5), fate: :given_up }
-  expect findings.gaps[0] == Gap { path: [], missing: :untried(595) }
+  expect findings.gaps[0].path.is_empty()
+  expect findings.gaps[0].missing is :untried(names) and names.size == 595
 }
 
 test "a folder whose entries all answer at a retry is slow, and counted in full" {

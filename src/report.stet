@@ -128,7 +128,7 @@ fn describe_missing(missing: Missing) -> Text {
   match missing {
     :entry => "this entry, and anything below it"
     :listing => "whatever wasn't listed in this folder"
-    :untried(count) => "{count.with_noun("listed entry", "listed entries")}, never tried"
+    :untried(names) => "{names.size.with_noun("listed entry", "listed entries")}, never tried"
   }
 }
 
