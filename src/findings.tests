@@ -6,6 +6,7 @@ import ./journal { Note }
 import ./model { Entry, Fault, Few, Move, Seed, Tree, first_batch_size, totals_of }
 import ./survey { Assignment, Step }
 import ./totals { Facts }
+import ./unsurveyed
 
 data Helper { assignment: Assignment, began: Int, moves_left: List<Move> }
 
@@ -113,7 +114,23 @@ fn Gap.with_sorted_names(self) -> Gap {
   if @missing is :untried(names) { Gap { ..self, missing: :untried(names.sorted()) } } else { self }
 }
 
-// The totals and gaps say just what has been heard, and each step that failed is on the map.
+// Goes through the whole tree, and not through any gaps, for the paths that the list should have.
+fn paths_left(history: History, tree: Tree) -> List<Text> {
+  var paths = List<Text>()
+  for entry in tree.entries {
+    spelled = "top" + entry.path.map(name => "/{name}").join("")
+    is_counted = history.answered_at(entry.path) is not none and entry.answer is :facts(_)
+    if is_counted or entry.path.is_empty() {
+      if entry.is_folder() and not history.is_listed(entry.path) { paths.push("{spelled}/") }
+    } else if history.listed_in(entry.path[..entry.path.size - 1]).has(entry.path) {
+      paths.push(spelled)
+    }
+  }
+
+  paths.sorted()
+}
+
+// The totals, gaps and list say just what has been heard, and each step that failed is on the map.
 fn expect_accounts_for(history: History, tree: Tree, findings: Findings) {
   answered = tree.entries.filter(entry => history.answered_at(entry.path) is not none)
   expect findings.totals == totals_of(answered)
@@ -142,6 +159,8 @@ fn expect_accounts_for(history: History, tree: Tree, findings: Findings) {
   }
 
   expect findings.gaps.map(gap => gap.with_sorted_names()) == gaps.sorted_by(gap => gap.path[..])
+  expect unsurveyed.paths_of("top", findings.gaps)
+    == paths_left(history, tree).map(path => copy path.bytes)
 
   for step in tree.failures {
     expect history.causes(step).is_empty() or findings.spots.any(spot => {

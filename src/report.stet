@@ -151,9 +151,12 @@ fn verdict(findings: Findings) -> Text {
   "Incomplete: {counted}, {findings.gaps.size.with_noun("part", "parts")} unsurveyed.\n"
 }
 
-fn full_path(top: Str, path: [Text]) -> Text {
-  if path.is_empty() { escape(top) } else { escape("{top.trim_suffix("/")}/{path.join("/")}") }
+// The path that the operator knows a place by.
+pub fn spell(top: Str, path: [Text]) -> Text {
+  if path.is_empty() { top } else { "{top.trim_suffix("/")}/{path.join("/")}" }
 }
+
+fn full_path(top: Str, path: [Text]) -> Text { escape(spell(top, path)) }
 
 // Writes control characters and bytes that aren't UTF-8 as \xNN. A name then can't forge a line or
 // steer the terminal, and still says exactly which entry is meant.

@@ -1,0 +1,37 @@
+fn listed(top: Str, gaps: [Gap]) -> List<Text> {
+  paths_of(top, gaps).map(path => system.decode_file_name(path))
+}
+
+test "paths begin with FOLDER, and only an unfinished listing ends in a slash" {
+  gaps = [
+    Gap { path: [], missing: :listing },
+    Gap { path: [], missing: :untried(["a"]) },
+    Gap { path: ["b"], missing: :listing },
+    Gap { path: ["b", "c"], missing: :entry },
+  ]
+
+  expect listed(each("top", "top/"), gaps) == ["top/", "top/a", "top/b/", "top/b/c"]
+  expect listed("top//", gaps) == ["top/", "top//a", "top//b/", "top//b/c"]
+  expect listed("/", gaps) == ["/", "/a", "/b/", "/b/c"]
+  expect listed(".", gaps) == ["./", "./a", "./b/", "./b/c"]
+}
+
+test "paths are sorted by their bytes, and not name by name as in the report" {
+  gaps = [
+    Gap { path: ["a"], missing: :listing },
+    Gap { path: ["a"], missing: :untried(["z", "B"]) },
+    Gap { path: ["a-b"], missing: :entry },
+    Gap { path: ["a0"], missing: :entry },
+  ]
+
+  expect listed("top", gaps) == ["top/a-b", "top/a/", "top/a/B", "top/a/z", "top/a0"]
+}
+
+test "a path keeps its exact bytes, which also decide its place" {
+  // As text, the lone 0x80 would come after é.
+  names: List<List<u8>> = [['\n'], ['\\'], [0x80], [0xc3, 0xa9], [0xff]]
+  top: List<u8> = ['t', 0xfe]
+  untried = names.reversed().map(name => system.decode_file_name(name))
+  expect paths_of(system.decode_file_name(top), [Gap { path: [], missing: :untried(untried) }])
+    == names.map(name => concat([top, "/", name]))
+}
