@@ -4,6 +4,7 @@ import tasks
 import ./journal { Note }
 import ./pool
 import ./record { Record, Refusal }
+import ./spelling { absolute, is_within }
 import ./survey { Duty, Survey }
 
 // With the pool's longest wait, this leaves a save three of the five seconds that a kill may lose.
@@ -92,25 +93,3 @@ fn working_folder() -> Text {
   pool.find_working_folder()
     else fail Refusal.cannot_keep("no helper could find the working folder")
 }
-
-// This goes by the spelling alone, since looking through links would touch the tree.
-fn absolute(path: Str, here: Str) -> Text {
-  whole = if path.starts_with("/") { "{path}" } else { "{here}/{path}" }
-  var names = List<Text>()
-  for name in whole.split('/') {
-    match name {
-      "" | "." => {}
-      ".." => _ = names.pop()
-      else => names.push(name)
-    }
-  }
-
-  "/" + names.join("/")
-}
-
-fn is_within(path: Str, folder: Str) -> Bool { "{path}/".starts_with("{folder.trim_suffix("/")}/") }
-
-expect absolute("./a//b/../c/", "/here") == "/here/a/c" and absolute(".", "/here") == "/here"
-expect absolute("../../..", "/here") == "/" and absolute("//a/...", "/here") == "/a/..."
-expect is_within("/top/a", "/top") and is_within("/top", "/top") and is_within("/a", "/")
-expect not is_within("/top.rec", "/top") and not is_within("/", "/top")
