@@ -2,8 +2,8 @@ stet 55 sha384:26ddffcae810c9e652173bd82c143449b901fbec22662ef3d37be99e9c436ea6b
 
 limits src/main.stet
   may read $SURVEY_FOLDER
-  may edit $--record
+  may edit $--record, $--unsurveyed
   may run /proc/self/exe --as-helper -- *
-  only src/helper, src/record may use files.read
-  only src/record may use files except files.read
+  only src/helper, src/record, src/unsurveyed may use files.read
+  only src/record, src/unsurveyed may use files except files.read
   only src/pool may use programs

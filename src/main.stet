@@ -13,6 +13,7 @@ import ./record { Record }
 import ./rehearsal { Rehearsal, Rule }
 import ./report
 import ./survey { Duty, Survey }
+import ./unsurveyed { ListFile }
 
 // Counts what's below FOLDER without hanging on it, and shows where the storage stalls.
 data Options {
@@ -22,6 +23,7 @@ data Options {
   retries: Size = 2,               // how often to try a stalled step again
   branch_after: BranchLimit = 16,  // give up a folder if this many entries in a row never answer
   record: cli.File?,               // keep the survey in this file, or resume the one that's there
+  unsurveyed: cli.File?,           // write the unsurveyed paths to this file, for `xargs -0`
   stall: List<Rule>,               // rehearse: (entry|opening|listing|branch)[:TIMES]=PATH
   as_helper: Bool,                 // (internal) take jobs on standard input
 }
@@ -30,7 +32,10 @@ type HelperCount = Int where it >= 1
 type Timeout = Duration where it > 0s, "has to be more than 0s"
 
 Options is cli.Cli {
-  folder as "FOLDER", record as "--record FILE", stall as "--stall RULE"
+  folder as "FOLDER",
+  record as "--record FILE",
+  unsurveyed as "--unsurveyed FILE",
+  stall as "--stall RULE"
 }
 
 fn Options.is_rehearsal(self) -> Bool { not @stall.is_empty() }
@@ -48,7 +53,7 @@ const time_to_report = 1m
 fn say(message: Str) { io.print_error("survey: {message}") }
 
 fn start_survey(options: Options) -> Outcome {
-  claim never uses files except [Keeper.open, run_survey]
+  claim never uses files except [Keeper.open, pool.find_working_folder, run_survey]
   claim if options.record is none { Keeper.open never called }
 
   // Nothing is surveyed or reported after a refusal.
@@ -69,7 +74,12 @@ fn start_survey(options: Options) -> Outcome {
     }
   }
 
-  run_survey(options, survey, keeper)
+  var list: ListFile? = none
+  if options.unsurveyed is some(file) {
+    list = ListFile.new(file.path(), file.text(), options.folder.text(), options.record?.path())
+  }
+
+  run_survey(options, survey, keeper, list)
 }
 
 fn keep(edit keeper: Keeper?, take notes: List<Note>, is_last: Bool) {
@@ -78,12 +88,28 @@ fn keep(edit keeper: Keeper?, take notes: List<Note>, is_last: Bool) {
   }
 }
 
+// Returns false if a list was asked for, and can't be written.
+fn write_list(list: ListFile?, findings: Findings) -> Bool {
+  file = list else return true
+  file.save(findings.gaps) catch e {
+    say(report.describe_unwritten(file.name, e.reason))
+    return false
+  }
+
+  true
+}
+
 // Reports what it has found, even if it's stopped early.
-fn run_survey(options: Options, take survey: Survey, take keeper: Keeper?) -> Outcome {
+fn run_survey(
+  options: Options,
+  take survey: Survey,
+  take keeper: Keeper?,
+  list: ListFile?,
+) -> Outcome {
   proved require every duty: Duty { not survey.is_loose(duty) }
 
   // Only helpers touch the tree. Starting one uses just this program's own file.
-  claim never uses files except [exec.start, Record.save]
+  claim never uses files except [exec.start, Record.save, ListFile.save]
 
   // However the survey ends, what it found isn't thrown away.
   claim report.write called and io.write_stdout called
@@ -111,8 +137,13 @@ fn run_survey(options: Options, take survey: Survey, take keeper: Keeper?) -> Ou
   findings = Findings.of(survey)
   is_rehearsal = options.is_rehearsal() or keeper?.was_rehearsal == true
   text = report.write(top, findings, keeper?.resumed_with, is_rehearsal)
-  tasks.uncanceled(forever, () => io.write_stdout(text))
-  if keeper?.has_failed == true { return :broke_down }
+  tasks.uncanceled(forever, () => io.write_stdout(text)) catch e {
+    // A reader such as `head` has had all of the report that it wants.
+    if e.reason is :closed { _ = write_list(list, findings) }
+    fail e
+  }
+
+  if not write_list(list, findings) or keeper?.has_failed == true { return :broke_down }
   if findings.is_complete() { return :complete }
   if has_broken_down { :broke_down } else { :incomplete }
 }

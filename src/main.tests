@@ -495,3 +495,149 @@ test "a save that fails midway is announced once, and the survey goes on" with s
     expect run.exit_code == 0 and run.stdout.contains("31 B\n\nResumed with 5 entries")
   })
 }
+
+fn expect_list(file: Str, paths: [Text]) {
+  expect read_file_bytes(file) == paths.flat_map(path => concat([path, [0]]))
+}
+
+test "the list has what all runs leave unsurveyed, and is empty once that's nothing"
+    with scenarios {
+  files: [(Str, [u8])] = [
+    ("top/a", "abc"),
+    ("top/sub/b", "hello"),
+    ("top/sub/c", "1234567"),
+    ("top/old/x", "eleven char"),
+    ("other/y", "y"),
+    ("out/list", "A longer list, from an earlier survey.\n"),
+  ]
+
+  scenarios.run(main, autostart: false, files: files, other_programs: _ => main(), () => {
+    options = "--unsurveyed out/list --record top.rec"
+    first = run_command(
+      "top {options} --timeout 500ms --retries 1 --stall entry=sub/b --stall opening=old"
+    )
+    expect first.exit_code == 1
+    expect first.stdout == """
+      Trouble spots
+        top
+          old  opening stalled 2 times; given up
+          sub
+            b  entry stalled 2 times; given up
+
+      Unsurveyed
+        top/old    whatever wasn't listed in this folder
+        top/sub/b  this entry, and anything below it
+
+      Totals
+        files            2
+        folders          2
+        links            0
+        others           0
+        bytes in files  10  10 B
+
+      This was a rehearsal, with helpers told to stall.
+
+      Incomplete: 4 entries counted, 2 parts unsurveyed.
+
+      """
+
+    expect_refused("other {options}", "out/list", "another folder")
+    expect_list("out/list", ["top/old/", "top/sub/b"])
+    expect io.list_names("out") == ["list"]
+
+    last = run_command("top {options}")
+    expect last.exit_code == 0
+    expect last.stdout == """
+      Trouble spots
+        top
+          old  opening stalled 2 times; recovered
+          sub
+            b  entry stalled 2 times; recovered
+
+      Totals
+        files            4
+        folders          2
+        links            0
+        others           0
+        bytes in files  26  26 B
+
+      Resumed with 4 entries already counted.
+
+      This was a rehearsal, with helpers told to stall.
+
+      Complete: 6 entries counted.
+
+      """
+    expect_list("out/list", [])
+  })
+}
+
+test "the list has the top's own listing, and names that the report escapes" with scenarios {
+  files: [(Str, [u8])] = [("top/a\nb", "abc"), ("top/c", "hello"), ("out/empty", "")]
+  scenarios.run(main, autostart: false, files: files, other_programs: _ => main(), () => {
+    stalls = "--stall listing=. --stall 'entry=a\nb'"
+    run = run_command("top/ --unsurveyed out/list --timeout 500ms --retries 0 {stalls}")
+    expect run.exit_code == 1
+    expect run.stdout == """
+      Trouble spots
+        top/      listing stalled; given up
+          a\\x0ab  entry stalled; given up
+
+      Unsurveyed
+        top/        whatever wasn't listed in this folder
+        top/a\\x0ab  this entry, and anything below it
+
+      Totals
+        files           1
+        folders         0
+        links           0
+        others          0
+        bytes in files  5  5 B
+
+      This was a rehearsal, with helpers told to stall.
+
+      Incomplete: 1 entry counted, 2 parts unsurveyed.
+
+      """
+    expect_list("out/list", ["top/", "top/a\nb"])
+  })
+}
+
+test "a list that can't be written costs no report" with scenarios {
+  files: [(Str, [u8])] = [("top/a", "abc"), ("notes.txt", "Replace the second disk.\n")]
+  scenarios.run(main, autostart: false, files: files, other_programs: _ => main(), () => {
+    run = run_command("top --unsurveyed notes.txt/list")
+    expect run.exit_code == 2 and run.stderr.contains("can't write")
+    expect run.stdout == """
+      Totals
+        files           1
+        folders         0
+        links           0
+        others          0
+        bytes in files  3  3 B
+
+      Complete: 1 entry counted.
+
+      """
+  })
+}
+
+test "the list has all six entries of a dead folder, though only two were tried" with scenarios {
+  with_tree(() => {
+    for name in ["d", "e", "f"] { write_file("top/photos/{name}", "") }
+    run = run_command("top --unsurveyed list --stall branch=photos --branch-after 2 --helpers 1")
+    expect run.exit_code == 1 and run.stdout.contains("4 listed entries, never tried")
+    expect_list("list", ["a", "b", "c", "d", "e", "f"].map(name => "top/photos/{name}"))
+  })
+}
+
+test "the list is never written in the tree or over the record" with scenarios {
+  with_tree(() => {
+    file = each("top/list", "top/note", "/here/top/list", "../here/top/list", "kept", "./kept")
+    run = run_command("top --record kept --unsurveyed {file} --stall entry=old")
+    expect run.exit_code == 2 and run.stderr.contains("can't write")
+    expect run.stdout.ends_with("Incomplete: 5 entries counted, 1 part unsurveyed.\n")
+    expect read_file_bytes("top/list") is none and read_file_bytes("top/note") == "1".bytes
+    expect run_command("top --record kept").stdout.contains("Resumed with 5 entries")
+  })
+}

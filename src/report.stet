@@ -50,6 +50,10 @@ pub fn describe_refusal(file: Str, refusal: Refusal) -> Text {
   }
 }
 
+pub fn describe_unwritten(file: Str, reason: Str) -> Text {
+  "can't write what's unsurveyed to {escape(file)}: {reason}"
+}
+
 fn describe_ending(ending: exec.ExitStatus) -> Text {
   if ending is :failed(reason) { "{reason}" } else { "{ending}" }
 }

@@ -1,7 +1,54 @@
 // The list of unsurveyed paths that --unsurveyed writes for a script to read.
+import io
 import system
+import tasks
 import ./findings { Gap }
+import ./pool
 import ./report
+import ./spelling { absolute, is_within, needs_working_folder }
+
+// Why the list isn't written.
+pub type Unwritten { pub readonly reason: Text }
+
+pub type ListFile {
+  pub readonly name: Text,  // as the operator wrote it
+  path: Path,
+  top: Text,
+  record: Path?,
+  is_in_tree: Bool?,  // none if that couldn't be found out
+}
+
+// Call this before the survey, since a working folder that's in the tree may hang by the end.
+pub fn ListFile.new(path: Path, name: Str, top: Str, record: Path?) -> ListFile {
+  ListFile { name, path, top, record, is_in_tree: is_in_tree(name, top) }
+}
+
+// It does without a helper where it can, so that there's a list even if none will start.
+fn is_in_tree(file: Str, top: Str) -> Bool? {
+  here = if needs_working_folder(file, top) { try pool.find_working_folder() } else { "/" }
+  is_within(absolute(file, here), absolute(top, here))
+}
+
+// Replaces the file with the whole list, or not at all. It works after a signal too.
+pub fn ListFile.save(self, gaps: [Gap]) {
+  is_inside = @is_in_tree else fail Unwritten { reason: "no helper could find the working folder" }
+  if is_inside { fail Unwritten { reason: "it's inside the surveyed folder" } }
+
+  tasks.uncanceled(forever, () => {
+    if @record is some(record) and io.is_same_file(@path, record) {
+      fail Unwritten { reason: "it's the survey's record" }
+    }
+
+    io.save_with(@path, add => {
+      for path in paths_of(@top, gaps) {
+        add(path)
+        add([0])
+      }
+    })
+  }) catch io.Error(e) {
+    fail Unwritten { reason: "{e.reason}" }
+  }
+}
 
 // The paths of the report's gaps, as their exact bytes and in the order of those.
 pub fn paths_of(top: Str, gaps: [Gap]) -> List<List<u8>> {
@@ -10,7 +57,7 @@ pub fn paths_of(top: Str, gaps: [Gap]) -> List<List<u8>> {
     match gap.missing {
       :entry => paths.push(entry_path(top, gap.path))
       :listing => paths.push(folder_path(top, gap.path))
-      :untried(names) => for name in names { paths.push(entry_path(top, gap.path + [name])) }
+      :untried(names) => for name in names { paths.push(entry_path(top, copy gap.path + [name])) }
     }
   }
 
