@@ -133,6 +133,7 @@ fn run_survey(
 
   keep(edit keeper, survey.take_notes(), is_last: true)
   for rule in pool.rehearsal.unused_rules() { say("--stall {rule} matched nothing") }
+  drop(pool)  // Its helpers may have taken every descriptor, and the list needs some.
 
   findings = Findings.of(survey)
   is_rehearsal = options.is_rehearsal() or keeper?.was_rehearsal == true
