@@ -641,3 +641,81 @@ test "the list is never written in the tree or over the record" with scenarios {
     expect run_command("top --record kept").stdout.contains("Resumed with 5 entries")
   })
 }
+
+test "a signal still has the list written, and ends the run even if that fails" with scenarios {
+  with_tree(() => {
+    (file, (signal, exit_code)) =
+      (each("list", "no/list"), each((unix.SignalKind.int, 130), (:term, 143)))
+    process = start_command("/here/top --unsurveyed {file} --stall entry=photos")
+    _ = tasks.sleep(15s)
+    process.signal(signal)
+    expect process.wait_for_exit(1s) == exit_code
+    expect process.stdout().ends_with("Incomplete: 4 entries counted, 1 part unsurveyed.\n")
+    expect process.stderr().contains("can't write") == (file == "no/list")
+    if file == "list" { expect_list("list", ["/here/top/photos"]) }
+  })
+}
+
+test "a survey that's killed leaves the old list" with scenarios {
+  with_tree(() => {
+    write_file("list", "old\u{0}")
+    _ = start_command("top --unsurveyed list --stall entry=photos")
+    _ = tasks.sleep(15s)
+    kill()
+    expect_list("list", ["old"])
+  })
+}
+
+test "a survey that breaks down has its list written" with scenarios {
+  scenarios.run(main, autostart: false, other_programs: _ => go_astray("junk\n"), () => {
+    expect run_command("top --unsurveyed list --helpers 1").exit_code == 2
+    expect_list("list", ["top/b"])
+  })
+}
+
+test "if no helper starts, the list is written unless it may be in the tree" with scenarios {
+  scenarios.run(main, autostart: false, other_programs: _ => fail_to_start(false), () => {
+    unplaced = run_command("/here/top --unsurveyed list")
+    expect unplaced.exit_code == 2 and unplaced.stderr.contains("can't write")
+    expect unplaced.stdout.starts_with("Unsurveyed") and read_file_bytes("list") is none
+
+    expect run_command("top --unsurveyed list").exit_code == 2
+    expect_list("list", ["top/"])
+  })
+}
+
+test "the list is written even if the whole tree hangs" with scenarios {
+  with_tree(() => {
+    set_disk_fault(:stalled("top"))
+    expect run_command("top --unsurveyed list").exit_code == 1
+    expect_list("list", ["top/"])
+
+    inside = run_command("top --unsurveyed top/list")
+    expect inside.exit_code == 2 and inside.stderr.contains("can't write")
+  })
+}
+
+test "a disk that's full or failing leaves the old list" with scenarios {
+  with_tree(() => {
+    write_file("list", "old\u{0}")
+    set_disk_fault(each(scenarios.DiskFault.full, :error))
+    run = run_command("top --unsurveyed list --stall entry=note")
+    expect run.exit_code == 2 and run.stderr.contains("can't write")
+    expect run.stdout.ends_with("Incomplete: 7 entries counted, 1 part unsurveyed.\n")
+    expect_list("list", ["old"])
+  })
+}
+
+test "surveys that share a list leave the whole of one's" with scenarios {
+  with_tree(() => {
+    folders = ["top/old", "top/photos"]
+    runs = simulate(only: [], () => {
+      tasks.map_index(2, at => {
+        run_command("{folders[at]} --unsurveyed list --helpers 1 --retries 0 --stall opening=.")
+      })
+    })
+
+    expect runs.all(run => run.exit_code == 1)
+    expect folders.any(folder => read_file_bytes("list") == "{folder}/\u{0}".bytes)
+  })
+}
