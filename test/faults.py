@@ -191,5 +191,6 @@ only_helpers_touch_the_tree("top --record=kept")
 os.mkdir("records")
 os.symlink("records", "linked")
 only_helpers_touch_the_tree("top --record=linked/kept")
+only_helpers_touch_the_tree("top --record=linked/other --unsurveyed=linked/list")
 a_working_folder_that_hangs_is_not_waited_for()
 a_complete_record_opens_nothing()
