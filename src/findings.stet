@@ -38,6 +38,15 @@ pub fn Findings.of(survey: Survey) -> Findings {
     }
   }
 
+  // And none is made up.
+  claim every named in result.gaps {
+    any id: FolderId {
+      Int(id) < survey.nodes.size and any gap in gaps_in(survey.nodes[id].folder) {
+        named.missing == gap.missing and named.path == survey.path_of(id) + gap.path
+      }
+    }
+  }
+
   // The grand totals are the sums of the folders' own.
   spec own = survey.nodes.map(node => node.folder.ledger.totals)
   claim result.totals.files == own.sum(totals => totals.files)
@@ -65,6 +74,16 @@ pub fn Findings.of(survey: Survey) -> Findings {
 
 pub fn Findings.is_complete(self) -> Bool { @gaps.is_empty() }
 
+spec fn is_lacking(folder: Folder, gap: Gap) -> Bool {
+  match gap.missing {
+    :entry => gap.path.size == 1
+      and (folder.refusals.has(gap.path[0]) or folder.ledger.waiting.has(gap.path[0]))
+    :listing => gap.path.is_empty() and not folder.ledger.is_fully_listed
+    :untried(names) => gap.path.is_empty()
+      and every name in names { folder.ledger.waiting.has(name) }
+  }
+}
+
 // This goes by what the ledger still lacks, and not by what was given up, so even work that got
 // lost would be named. Its paths start at the folder.
 fn gaps_in(folder: Folder) -> List<Gap> {
@@ -82,18 +101,24 @@ fn gaps_in(folder: Folder) -> List<Gap> {
     gap.path.is_empty() and gap.missing is :untried(names) and names.size == never_tried
   }
 
-  var gaps = List<Gap>()
-  if not folder.ledger.is_fully_listed { gaps.push(Gap { path: [], missing: :listing }) }
-  for name, _ in folder.refusals { gaps.push(Gap { path: [name], missing: :entry }) }
-  var untried = List<Text>()
-  for name in folder.ledger.waiting {
-    if folder.has_tried(name) {
-      gaps.push(Gap { path: [name], missing: :entry })
-    } else {
-      untried.push(name)
+  claim every name in folder.ledger.waiting {
+    folder.has_tried(name) or any gap in result {
+      gap.path.is_empty() and gap.missing is :untried(names) and names.has(name)
     }
   }
 
+  // No gap names something that the folder has.
+  claim every gap in result { is_lacking(folder, gap) }
+
+  var gaps = List<Gap>()
+  if not folder.ledger.is_fully_listed { gaps.push(Gap { path: [], missing: :listing }) }
+  for name, _ in folder.refusals { gaps.push(Gap { path: [name], missing: :entry }) }
+  for name in folder.ledger.waiting {
+    if folder.has_tried(name) { gaps.push(Gap { path: [name], missing: :entry }) }
+  }
+
+  var untried = folder.ledger.waiting.keys()
+  untried.retain(name => not folder.has_tried(name))
   if not untried.is_empty() { gaps.push(Gap { path: [], missing: :untried(untried) }) }
   gaps
 }

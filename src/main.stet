@@ -55,6 +55,7 @@ fn say(message: Str) { io.print_error("survey: {message}") }
 fn start_survey(options: Options) -> Outcome {
   claim never uses files except [Keeper.open, pool.find_working_folder, run_survey]
   claim if options.record is none { Keeper.open never called }
+  claim before run_survey(_, _, _, file) { (file is none) == (options.unsurveyed is none) }
 
   // Nothing is surveyed or reported after a refusal.
   claim before run_survey { options.record is none or Keeper.open returned _ }
@@ -114,6 +115,11 @@ fn run_survey(
   // However the survey ends, what it found isn't thrown away.
   claim report.write called and io.write_stdout called
   claim if old keeper is not none { Record.save(is_last: true) called }
+
+  // The list goes with the report, and a survey can't seem to have gone well without it.
+  claim before ListFile.save { io.write_stdout called }
+  claim after io.write_stdout returned _ { list is none or ListFile.save called }
+  claim if list is not none and succeeds and result != :broke_down { ListFile.save returned _ }
 
   top = options.folder.text()
   var pool = Pool.new(options.helpers, options.timeout, Rehearsal.new(options.stall))

@@ -31,6 +31,14 @@ fn is_in_tree(file: Str, top: Str) -> Bool? {
 
 // Replaces the file with the whole list, or not at all. It works after a signal too.
 pub fn ListFile.save(self, gaps: [Gap]) {
+  claim never uses files except [io.is_same_file, io.save_with]
+  claim if succeeds { io.save_with returned _ }
+
+  // Neither the tree nor the record is written over.
+  claim before io.save_with {
+    @is_in_tree == false and (@record is none or io.is_same_file returned false)
+  }
+
   is_inside = @is_in_tree else fail Unwritten { reason: "no helper could find the working folder" }
   if is_inside { fail Unwritten { reason: "it's inside the surveyed folder" } }
 
@@ -52,12 +60,41 @@ pub fn ListFile.save(self, gaps: [Gap]) {
 
 // The paths of the report's gaps, as their exact bytes and in the order of those.
 pub fn paths_of(top: Str, gaps: [Gap]) -> List<List<u8>> {
+  claim every gap in gaps {
+    match gap.missing {
+      :entry => result.has(entry_path(top, gap.path))
+      :listing => result.has(folder_path(top, gap.path))
+      :untried(names) => every name in names { result.has(path_in(top, gap.path, name)) }
+    }
+  }
+
+  claim every path in result {
+    any gap in gaps {
+      match gap.missing {
+        :entry => path == entry_path(top, gap.path)
+        :listing => path == folder_path(top, gap.path)
+        :untried(names) => any name in names { path == path_in(top, gap.path, name) }
+      }
+    }
+  }
+
+  claim result.size == gaps.sum(gap => if gap.missing is :untried(names) { names.size } else { 1 })
+  claim result.is_sorted()
+
   var paths = List<List<u8>>()
-  for gap in gaps {
+  for at, gap in gaps {
+    invariant every done in gaps[..at] {
+      match done.missing {
+        :entry => paths.has(entry_path(top, done.path))
+        :listing => paths.has(folder_path(top, done.path))
+        :untried(names) => every name in names { paths.has(path_in(top, done.path, name)) }
+      }
+    }
+
     match gap.missing {
       :entry => paths.push(entry_path(top, gap.path))
       :listing => paths.push(folder_path(top, gap.path))
-      :untried(names) => for name in names { paths.push(entry_path(top, copy gap.path + [name])) }
+      :untried(names) => paths.append(names.map(name => path_in(top, gap.path, name)))
     }
   }
 
@@ -66,6 +103,10 @@ pub fn paths_of(top: Str, gaps: [Gap]) -> List<List<u8>> {
 }
 
 fn entry_path(top: Str, path: [Text]) -> List<u8> { system.raw_name_bytes(report.spell(top, path)) }
+
+fn path_in(top: Str, folder: [Text], name: Text) -> List<u8> {
+  entry_path(top, copy folder + [name])
+}
 
 fn folder_path(top: Str, path: [Text]) -> List<u8> {
   system.raw_name_bytes("{report.spell(top, path).trim_end_chars("/")}/")
