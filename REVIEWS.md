@@ -2,7 +2,7 @@
 
 ## 2027-01-07, at d8d55bd
 
-One small bug, in the map. No total was wrong on an unchanging tree, and no list was.
+One small bug, in the map. The totals and the list were right, except in the cases that are left for the owner below.
 
 ### Bug: a slow branch is called "recovered" when none of it was counted
 
