@@ -1,4 +1,5 @@
 // These run the real surveyor and its real helpers on a simulated machine.
+import file_details
 import sim
 import system
 import tasks
@@ -717,5 +718,20 @@ test "surveys that share a list leave the whole of one's" with scenarios {
 
     expect runs.all(run => run.exit_code == 1)
     expect folders.any(folder => read_file_bytes("list") == "{folder}/\u{0}".bytes)
+  })
+}
+
+test "a link doesn't let the record or the list be written in the tree" with scenarios {
+  with_tree(() => {
+    file_details.make_symlink("top/note", "to-note")
+    file_details.make_symlink("top/new", "to-new")
+    file_details.make_symlink("top", "to-top")
+    option = each("--record", "--unsurveyed")
+    (top, file) =
+      each(("top", "to-note"), ("top", "to-new"), ("to-top", "top/new"), ("top", "to-top/new"))
+    run = run_command("{top} {option} {file}")
+    expect read_file_bytes("top/note") == "1".bytes and read_file_bytes("top/new") is none
+    expect run.exit_code == 2 and run.stdout == "" and run.stderr.contains("inside")
+    expect run.stderr.contains("can't write") == (option == "--unsurveyed")
   })
 }
