@@ -1,8 +1,7 @@
 # Notes
 
 ## Open questions
-- **May the `--unsurveyed` list be written inside FOLDER, or over the record?** The ticket says to replace what's there, but rules 6, 7 and 10 outrank it. So both get "can't write", after the report. Whether it's inside is judged as for a record, without looking through links.
-- **Does a report that doesn't reach its reader count as printed?** It does if the reader stopped reading, as `head` does, so the list is written. If standard output fails in any other way, the old list stays.
+- **Is a FILE inside if its path only passes through FOLDER?** With `lt` a link to `top`, and `top/out` a link that leads out again, `survey top --record lt/out` is allowed, since neither its spelling nor its links put the record in FOLDER. Nothing is written in the tree, but the surveyor follows that path itself, and could hang there, against rule 6. The same goes for `top/../rec`.
 
 ## Rules that must always hold
 1. No entry is counted twice, however many helpers report it.
@@ -39,6 +38,8 @@
 - A record that's FOLDER itself is "inside". One that isn't a regular file gets "can't keep", and so does a read-only record, even a complete one.
 - A record that was cut short is damaged, and so is one with bytes added, unless its last run never made its final save.
 - A save that fails is announced once, and tried again with each later one. The exit code is 2 even if one of those works, unless a signal ends the run.
-- If the record or FOLDER is relative, and a helper can't find the working folder's path in 10 seconds, that's "can't keep". For the list it's "can't write", but only if that path is needed to tell whether the list is inside FOLDER.
+- If the record or FOLDER is relative, and a helper can't find the working folder's path in 10 seconds, that's "can't keep". For the list it's "can't write": at once if FILE is relative and the working folder hangs, and otherwise after the report, and only if that path is needed to tell whether the list is inside FOLDER.
 - If FOLDER ends in several slashes and its own listing is unfinished, the list gives it with just one. The paths below it are spelled as in the report.
 - The list goes to a regular file, a link to one, or /dev/null. A pipe or any other device gets "can't write", since it could be left with part of a list.
+- A list that's the record gets "can't write", after the report.
+- A report counts as printed if its reader stopped reading, as `head` does, so the list is written. If standard output fails in any other way, the old list stays.

@@ -6,4 +6,5 @@ limits src/main.stet
   may run /proc/self/exe --as-helper -- *
   only src/helper, src/record, src/unsurveyed may use files.read
   only src/record, src/unsurveyed may use files except files.read
+  only src/helper may use system.any_path
   only src/pool may use programs

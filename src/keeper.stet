@@ -2,9 +2,8 @@
 import io
 import tasks
 import ./journal { Note }
-import ./pool
 import ./record { Record, Refusal }
-import ./spelling { absolute, is_within }
+import ./spelling { absolute }
 import ./survey { Duty, Survey }
 
 // With the pool's longest wait, this leaves a save three of the five seconds that a kill may lose.
@@ -19,11 +18,13 @@ pub type Keeper {
   pub readonly has_failed: Bool = false,
 }
 
-// Brings a new survey to where the record left it. `file` and `top` are as the operator wrote them.
+// Brings a new survey to where the record left it. `file` and `top` are as the operator wrote them,
+// and `here` is the working folder.
 pub fn Keeper.open(
   path: Path,
   file: Str,
   top: Str,
+  here: Text?,
   is_rehearsal: Bool,
   edit survey: Survey,
 ) -> Keeper {
@@ -32,9 +33,8 @@ pub fn Keeper.open(
     survey.queues_nothing_counted() and every duty: Duty { not survey.is_loose(duty) }
   }
 
-  here = if file.starts_with("/") and top.starts_with("/") { "/" } else { working_folder() }
-  folder = absolute(top, here)
-  if is_within(absolute(file, here), folder) { fail Refusal.inside }
+  (some(_), some(folder)) = (absolute(file, here), absolute(top, here))
+    else fail Refusal.cannot_keep("no helper could find the working folder")
 
   var was_rehearsal = false
   var record = tasks.uncanceled(
@@ -87,9 +87,4 @@ pub fn Keeper.keep(edit self, take notes: List<Note>, is_last: Bool) -> Text? {
 
   @saved_at = Clock.monotonic()
   news
-}
-
-fn working_folder() -> Text {
-  pool.find_working_folder()
-    else fail Refusal.cannot_keep("no helper could find the working folder")
 }

@@ -8,7 +8,9 @@ import ./folder { BranchLimit, Policy }
 import ./helper
 import ./journal { Note }
 import ./keeper { Keeper }
+import ./placement { Output }
 import ./pool { Pool }
+import ./protocol { Errand }
 import ./record { Record }
 import ./rehearsal { Rehearsal, Rule }
 import ./report
@@ -40,6 +42,13 @@ Options is cli.Cli {
 
 fn Options.is_rehearsal(self) -> Bool { not @stall.is_empty() }
 
+fn Options.outputs(self) -> List<Output> {
+  var outputs = List<Output>()
+  if @record is some(file) { outputs.push(Output { role: :record, file }) }
+  if @unsurveyed is some(file) { outputs.push(Output { role: :list, file }) }
+  outputs
+}
+
 table Outcome | exit_code: u8 {
   complete    | 0
   incomplete  | 1
@@ -53,12 +62,21 @@ const time_to_report = 1m
 fn say(message: Str) { io.print_error("survey: {message}") }
 
 fn start_survey(options: Options) -> Outcome {
-  claim never uses files except [Keeper.open, pool.find_working_folder, run_survey]
+  claim never uses files except [Keeper.open, pool.look_up, run_survey]
   claim if options.record is none { Keeper.open never called }
   claim before run_survey(_, _, _, file) { (file is none) == (options.unsurveyed is none) }
 
   // Nothing is surveyed or reported after a refusal.
   claim before run_survey { options.record is none or Keeper.open returned _ }
+
+  // Neither file is touched until both have been found to be outside the tree.
+  claim before Keeper.open { placement.check returned _ }
+  claim before run_survey { placement.check returned _ }
+
+  here = placement.check(options.folder, options.outputs()) catch misplaced {
+    say(report.describe_misplaced(misplaced))
+    return :refused
+  }
 
   var survey = Survey.new(Policy { retries: options.retries, branch_after: options.branch_after })
   var keeper: Keeper? = none
@@ -67,6 +85,7 @@ fn start_survey(options: Options) -> Outcome {
       file.path(),
       file.text(),
       options.folder.text(),
+      here,
       options.is_rehearsal(),
       edit survey,
     ) catch refusal {
@@ -77,7 +96,8 @@ fn start_survey(options: Options) -> Outcome {
 
   var list: ListFile? = none
   if options.unsurveyed is some(file) {
-    list = ListFile.new(file.path(), file.text(), options.folder.text(), options.record?.path())
+    list =
+      ListFile.new(file.path(), file.text(), options.folder.text(), here, options.record?.path())
   }
 
   run_survey(options, survey, keeper, list)
@@ -155,13 +175,18 @@ fn run_survey(
   if has_broken_down { :broke_down } else { :incomplete }
 }
 
-// The limits name a variable and not FOLDER, which a helper only has for `ps` to show. When the
-// runtime follows a link it looks up every place that they name, which could hang the surveyor.
-fn run_helper() -> u8 {
+// The limits name a variable and not the operand, which is the path to locate, or else FOLDER for
+// `ps` to show. When the runtime follows a link it looks up every place that they name, which could
+// hang the surveyor.
+fn run_helper(operand: Str) -> u8 {
   folder = Env.get("SURVEY_FOLDER")
     else return io.report(Outcome.broke_down.exit_code, "survey: only a survey starts helpers")
-  is_locating = Env.get("SURVEY_ERRAND") is some(errand) and errand == "locate"
-  (if is_locating { helper.locate("{folder}") } else { helper.serve("{folder}") }) catch e {
+  errand = Errand.from_name(Env.get("SURVEY_ERRAND") else "jobs")
+  (if errand is some(asked) {
+    helper.locate(asked, operand)
+  } else {
+    helper.serve("{folder}")
+  }) catch e {
     return io.report(Outcome.broke_down.exit_code, "{e}")
   }
 
@@ -170,7 +195,7 @@ fn run_helper() -> u8 {
 
 fn main() -> u8 {
   options = cli.read<Options>("survey") catch e { return cli.report(e) }
-  if options.as_helper { return run_helper() }
+  if options.as_helper { return run_helper(options.folder.text()) }
 
   (outcome, received) = sockets.until_signal(
     [:int, :term],

@@ -192,8 +192,14 @@ test "if no helper starts, the survey says so, and blames nothing on the tree" w
   })
 }
 
+fn is_on_errand() -> Bool {
+  Env.get("SURVEY_ERRAND") is some(errand) and errand != "jobs"
+}
+
 // Lists two entries, answers for one, and then writes this line.
 fn go_astray(line: Str) -> u8 {
+  if is_on_errand() { return main() }
+
   a_file = Progress.examined(:facts(Facts { kind: :file }))
   jobs: List<List<Progress>> = [[:opened, :found(["a", "b"]), :listed, :closed], [:opened, a_file]]
   io.write_stdout(Message.ready.line())
@@ -452,8 +458,7 @@ test "a survey whose helpers are all stalled has saved what it found" with scena
 
 test "a survey that breaks down is saved" with scenarios {
   scenarios.run(main, autostart: false, other_programs: _ => go_astray("junk\n"), () => {
-    // With full paths, these fake helpers aren't asked for the working folder.
-    command = "/here/top --record /here/kept --helpers 1"
+    command = "top --record kept --helpers 1"
     expect run_command(command).exit_code == 2
     expect run_command(command).stdout.contains("Resumed with 1 entry")
   })
@@ -632,13 +637,20 @@ test "the list has all six entries of a dead folder, though only two were tried"
   })
 }
 
-test "the list is never written in the tree or over the record" with scenarios {
+test "a list in the tree is refused before the record is started" with scenarios {
   with_tree(() => {
-    file = each("top/list", "top/note", "/here/top/list", "../here/top/list", "kept", "./kept")
-    run = run_command("top --record kept --unsurveyed {file} --stall entry=old")
+    file = each("top/list", "top/note", "/here/top/list", "../here/top/list", "./out/../top/old/a")
+    expect_refused("top --record kept --unsurveyed {file}", file, "can't write")
+    expect_refused("top/ --unsurveyed {file} --record kept", file, "inside")
+    expect read_file_bytes("kept") is none
+  })
+}
+
+test "the list is never written over the record" with scenarios {
+  with_tree(() => {
+    run = run_command("top --record kept --unsurveyed {each("kept", "./kept")} --stall entry=old")
     expect run.exit_code == 2 and run.stderr.contains("can't write")
     expect run.stdout.ends_with("Incomplete: 5 entries counted, 1 part unsurveyed.\n")
-    expect read_file_bytes("top/list") is none and read_file_bytes("top/note") == "1".bytes
     expect run_command("top --record kept").stdout.contains("Resumed with 5 entries")
   })
 }
@@ -733,5 +745,76 @@ test "a link doesn't let the record or the list be written in the tree" with sce
     expect read_file_bytes("top/note") == "1".bytes and read_file_bytes("top/new") is none
     expect run.exit_code == 2 and run.stdout == "" and run.stderr.contains("inside")
     expect run.stderr.contains("can't write") == (option == "--unsurveyed")
+  })
+}
+
+test "names that only begin like FOLDER's are outside it" with scenarios {
+  files: [(Str, [u8])] = [
+    ("top/top/top/a", "abc"),
+    ("top/old/x", "hello"),
+    ("top/old/y", "1234567"),
+    ("top.left/note", ""),
+  ]
+
+  scenarios.run(main, autostart: false, files: files, other_programs: _ => main(), () => {
+    kept = "top --record top.rec --timeout 500ms --retries 0"
+    expect run_command("{kept} --unsurveyed top.left/list --stall opening=.").exit_code == 1
+    expect_list("top.left/list", ["top/"])
+
+    second = run_command("{kept} --stall branch=old")
+    expect second.stdout.contains("old  slow branch: of 2 entries tried, 2 stalled; given up")
+    expect second.stdout.ends_with("Incomplete: 4 entries counted, 2 parts unsurveyed.\n")
+
+    third = run_command("top --record top.rec")
+    expect third.stdout.contains("old  slow branch: of 2 entries tried, 2 stalled; recovered")
+    expect third.exit_code == 0 and third.stdout.ends_with("Complete: 6 entries counted.\n")
+  })
+}
+
+// Helpers hang, or die, if they have to find out where one of these paths leads.
+fn with_lost_paths(paths: [Text], hangs: Bool, scene: fn()) {
+  files: [(Str, [u8])] = [("top/a", "abc")]
+  scenarios.run(
+    main,
+    autostart: false,
+    files: files,
+    other_programs: _ => {
+      is_lost = is_on_errand() and Env.args().any(word => paths.has("{word}"))
+      if is_lost { fail_to_start(hangs) } else { main() }
+    },
+    scene,
+  )
+}
+
+test "a FILE that hangs is refused after ten seconds, whatever else hangs" with scenarios {
+  hung = each(List<Text>.filled(1, "new"), ["new", "top"], ["new", "top", "."])
+  with_lost_paths(hung, hangs: true, () => {
+    (option, words) = each(("--record", "can't keep"), ("--unsurveyed", "can't write"))
+    began = Clock.monotonic()
+    expect_refused("top {option} new --timeout 1s", "new", words)
+    expect 10s <= Clock.monotonic() - began < 11s
+  })
+}
+
+test "a FOLDER that can't be looked up goes by its spelling" with scenarios {
+  with_lost_paths(["top"], hangs: each(false, true), () => {
+    expect run_command("top --record kept --unsurveyed list").exit_code == 0
+    expect_list("list", [])
+
+    file_details.make_symlink("top/a", "to-a")
+    expect_refused("top --unsurveyed to-a", "top/a", "inside")
+
+    began = Clock.monotonic()
+    expect_refused("top --record kept --unsurveyed top/a", "top/a", "inside")
+    expect Clock.monotonic() - began < 1s
+  })
+}
+
+test "a FILE whose helper dies goes by its spelling" with scenarios {
+  with_lost_paths(["top/new", "new"], hangs: false, () => {
+    file_details.make_symlink("top", "to-top")
+    option = each("--record", "--unsurveyed")
+    expect_refused("to-top {option} top/new", "top/new", "inside")
+    expect run_command("to-top {option} new").exit_code == 0
   })
 }

@@ -5,7 +5,7 @@ import streams { LineReader }
 import system
 import tasks
 import ./journal { Note }
-import ./protocol { Job, Message }
+import ./protocol { Errand, Job, Message }
 import ./rehearsal { Rehearsal }
 import ./survey { Assignment, Duty, OutOfTurn, Step, Survey, nothing_left_is_exhausted }
 import ./tries { Cause }
@@ -13,7 +13,7 @@ import ./tries { Cause }
 // A helper that's slow to start says nothing about the tree, so it isn't held to a short timeout.
 const least_time_to_start = 30s
 
-const time_to_find_working_folder = 10s
+const time_to_look_up = 10s
 
 // A process that's stuck in the kernel may outlast SIGKILL, so it isn't waited for.
 const disposal = exec.StopOptions { signal: :kill, grace: 0s, after_kill: 1s }
@@ -153,26 +153,28 @@ fn helper_settings(errand: system.Setting, folder: system.Setting) -> List<exec.
   ]
 }
 
-// It may be in the tree, so even looking up its path is left to a helper.
-pub fn find_working_folder() -> Text? {
-  options = exec.Start {
-    error: :discard,
-    argv0: "survey",
-    settings: helper_settings("locate", "."),
+// Where a path leads, once its links have been followed.
+pub type Lookup = found(Text) | hangs | unknown
+
+pub fn Lookup.path(self) -> Text? {
+  if self is :found(path) { path } else { none }
+}
+
+// Any path may lead into the tree, and the working folder may be there, so this is left to a
+// helper.
+pub fn look_up(errand: Errand, path: system.Setting) -> Lookup {
+  // Its links may lead anywhere, so that's where this helper may read.
+  settings = helper_settings(if errand == :probe { "probe" } else { "locate" }, "/")
+  options = exec.Start { error: :discard, argv0: "survey", settings }
+  command: exec.Command = "/proc/self/exe --as-helper -- {exec.any_argument(path)}"
+  run = tasks.uncanceled(
+    forever,
+    () => exec.run(command, options, time_to_look_up, stop: disposal),
+  ) catch e {
+    return if e.reason == :timed_out { :hangs } else { :unknown }
   }
 
-  run = tasks.uncanceled(forever, () => {
-    exec.run(
-      "/proc/self/exe --as-helper -- .",
-      options,
-      time_to_find_working_folder,
-      stop: disposal,
-    )
-  }) catch _ {
-    return none
-  }
-
-  copy (try run.output_if_ok()).utf8()
+  if run.output_if_ok()?.utf8() is some(found) { :found(found) } else { :unknown }
 }
 
 fn Pool.hand_out_jobs(edit self, edit survey: Survey) {

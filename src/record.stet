@@ -13,7 +13,7 @@ pub type Section = folder(Text) | rehearsal | notes(List<Note>)
 Section is Bytes { is_saved = true }
 
 // Why a file can't be a survey's record.
-pub type Refusal = inside | not_a_record | another_folder(Text) | in_use | cannot_keep(Text)
+pub type Refusal = not_a_record | another_folder(Text) | in_use | cannot_keep(Text)
 
 // `size` and `checksum` are those of the sections that count.
 data Header { size: Size = 0, checksum: u32 = 0, is_closed: Bool = true }
@@ -66,7 +66,7 @@ pub type Record {
 // Passes each section to `recall`, which says whether it makes sense. They can only be trusted once
 // this has returned. A file that's missing or empty first becomes a record that has just `first`.
 pub fn Record.open(path: Path, first: Section, recall: fn(Section) -> Bool) -> Record {
-  was_there = io.exists(path)
+  was_there = io.stat_no_follow(path) is not none  // A link isn't ours to remove.
   var file = open_locked(path)
   is_new = file.size() == 0
   if is_new {

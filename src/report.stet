@@ -4,6 +4,7 @@ import printf
 import system
 import unicode
 import ./findings { Fate, Findings, Gap, Missing, Spot, Trouble }
+import ./placement { Misplaced, Objection }
 import ./pool { Notice }
 import ./record { Refusal }
 import ./survey { Action }
@@ -42,7 +43,6 @@ pub fn describe_notice(top: Str, notice: Notice) -> Text {
 pub fn describe_refusal(file: Str, refusal: Refusal) -> Text {
   name = escape(file)
   match refusal {
-    :inside => "{name} is inside the folder to be surveyed"
     :not_a_record => "{name} is not a survey record, or is damaged"
     :another_folder(folder) => "{name} is the record of another folder, {escape(folder)}"
     :in_use => "{name} is in use by a running survey"
@@ -52,6 +52,21 @@ pub fn describe_refusal(file: Str, refusal: Refusal) -> Text {
 
 pub fn describe_unwritten(file: Str, reason: Str) -> Text {
   "can't write what's unsurveyed to {escape(file)}: {reason}"
+}
+
+pub fn describe_misplaced(misplaced: Misplaced) -> Text {
+  file = misplaced.output.file.text()
+  match (misplaced.output.role, misplaced.objection) {
+    (:record, :inside) => "{escape(file)} is inside the folder to be surveyed"
+    (:record, objection) => describe_refusal(file, :cannot_keep(describe_objection(objection)))
+    (:list, objection) => describe_unwritten(file, describe_objection(objection))
+  }
+}
+
+table describe_objection(objection: Objection) -> Str {
+  :inside               => "it's inside the surveyed folder"
+  :hangs                => "looking it up hangs"
+  :working_folder_hangs => "no helper could find the working folder"
 }
 
 fn describe_ending(ending: exec.ExitStatus) -> Text {

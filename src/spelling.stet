@@ -1,39 +1,51 @@
-// Compares paths by their spelling alone, since looking through links would touch the tree.
+// Compares paths by their spelling alone, which touches no storage.
 
-pub fn absolute(path: Str, here: Str) -> Text {
-  whole = if path.starts_with("/") { "{path}" } else { "{here}/{path}" }
-  var names = List<Text>()
-  for name in whole.split('/') {
+// `here` is the working folder. If that isn't known, nor is a relative path's place.
+pub fn absolute(path: Str, here: Text?) -> Text? {
+  if path.starts_with("/") { return joined("/", path) }
+  joined(try here, path)
+}
+
+// The path that `names` leads to from this absolute folder, if none of them is a link.
+pub fn joined(folder: Str, names: Str) -> Text {
+  var kept = List<Text>()
+  for name in "{folder}/{names}".split('/') {
     match name {
       "" | "." => {}
-      ".." => _ = names.pop()
-      else => names.push(name)
+      ".." => _ = kept.pop()
+      else => kept.push(name)
     }
   }
 
-  "/" + names.join("/")
+  "/" + kept.join("/")
 }
 
+// Both paths are absolute, and have no `.`, `..` or extra slash.
 pub fn is_within(path: Str, folder: Str) -> Bool {
   "{path}/".starts_with("{folder.trim_suffix("/")}/")
 }
 
-// Whether it can depend on the working folder if one of these paths is within the other.
-pub fn needs_working_folder(a: Str, b: Str) -> Bool {
+// Returns none if that depends on a working folder that isn't known.
+pub fn is_inside(file: Str, top: Str, here: Text?) -> Bool? {
+  start: Text? = if needs_working_folder(file, top) { here } else { "/" }
+  is_within(try absolute(file, start), try absolute(top, start))
+}
+
+fn needs_working_folder(a: Str, b: Str) -> Bool {
   if a.starts_with("/") and b.starts_with("/") { return false }
   [a, b].any(path => path.starts_with("/") or path.split('/').has(".."))
 }
 
 expect absolute("./a//b/../c/", "/here") == "/here/a/c" and absolute(".", "/here") == "/here"
 expect absolute("../../..", "/here") == "/" and absolute("//a/...", "/here") == "/a/..."
+expect absolute("/a", none) == "/a" and absolute("a", none) is none
 expect is_within("/top/a", "/top") and is_within("/top", "/top") and is_within("/a", "/")
 expect not is_within("/top.rec", "/top") and not is_within("/", "/top")
 
 test "where the working folder isn't needed, any other gives the same answer" {
   paths = [".", "a", "./a/", "a/b", "..", "../a", "a/../../b", "/", "/a", "/a/../b"]
   (a, b, here) = (each(paths), each(paths), each("/a", "/b", "/a/b"))
-  if not needs_working_folder(a, b) {
-    expect is_within(absolute(a, here), absolute(b, here))
-      == is_within(absolute(a, "/"), absolute(b, "/"))
+  if is_inside(a, b, none) is some(answer) {
+    expect answer == is_within(absolute(a, here) else "", absolute(b, here) else "")
   }
 }

@@ -3,9 +3,8 @@ import io
 import system
 import tasks
 import ./findings { Gap }
-import ./pool
 import ./report
-import ./spelling { absolute, is_within, needs_working_folder }
+import ./spelling { is_inside }
 
 // Why the list isn't written.
 pub type Unwritten { pub readonly reason: Text }
@@ -15,18 +14,12 @@ pub type ListFile {
   path: Path,
   top: Text,
   record: Path?,
-  is_in_tree: Bool?,  // none if that couldn't be found out
+  may_be_in_tree: Bool,
 }
 
-// Call this before the survey, since a working folder that's in the tree may hang by the end.
-pub fn ListFile.new(path: Path, name: Str, top: Str, record: Path?) -> ListFile {
-  ListFile { name, path, top, record, is_in_tree: is_in_tree(name, top) }
-}
-
-// It does without a helper where it can, so that there's a list even if none will start.
-fn is_in_tree(file: Str, top: Str) -> Bool? {
-  here = if needs_working_folder(file, top) { try pool.find_working_folder() } else { "/" }
-  is_within(absolute(file, here), absolute(top, here))
+// This is for a file that `placement.check` has passed, and `here` is what that returned.
+pub fn ListFile.new(path: Path, name: Str, top: Str, here: Text?, record: Path?) -> ListFile {
+  ListFile { name, path, top, record, may_be_in_tree: is_inside(name, top, here) != false }
 }
 
 // Replaces the file with the whole list, or not at all. It works after a signal too.
@@ -36,11 +29,12 @@ pub fn ListFile.save(self, gaps: [Gap]) {
 
   // Neither the tree nor the record is written over.
   claim before io.save_with {
-    @is_in_tree == false and (@record is none or io.is_same_file returned false)
+    not @may_be_in_tree and (@record is none or io.is_same_file returned false)
   }
 
-  is_inside = @is_in_tree else fail Unwritten { reason: "no helper could find the working folder" }
-  if is_inside { fail Unwritten { reason: "it's inside the surveyed folder" } }
+  if @may_be_in_tree {
+    fail Unwritten { reason: "no helper could find the working folder" }
+  }
 
   tasks.uncanceled(forever, () => {
     if @record is some(record) and io.is_same_file(@path, record) {

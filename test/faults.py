@@ -151,11 +151,27 @@ def a_working_folder_that_hangs_is_not_waited_for():
     expect(run, 2, ["survey: can't keep the survey in unplaced: no helper could find the working folder"])
 
 
-def a_complete_record_opens_nothing():
+def a_file_that_hangs_is_refused_and_a_folder_that_hangs_goes_by_its_spelling():
+    os.symlink("top/sub", "to-sub")
+
+    def hanging(name, survey):
+        return strace(f"--trace-path={name}", f"--inject=%file:{HANG}", survey=survey, tag=f"-{name}")
+
+    with ThreadPoolExecutor(3) as threads:
+        record = threads.submit(hanging, "hung-record", "top --record=hung-record")
+        paths = threads.submit(hanging, "hung-list", "top --record=unstarted --unsurveyed=hung-list")
+        folder = threads.submit(hanging, "to-sub", "to-sub --timeout=1s --retries=0 --record=spelled --unsurveyed=left")
+    assert record.result() == (2, [], ["survey: can't keep the survey in hung-record: looking it up hangs"])
+    assert paths.result() == (2, [], ["survey: can't write what's unsurveyed to hung-list: looking it up hangs"])
+    assert not os.path.exists("unstarted")
+    assert folder.result()[0] == 1 and os.path.exists("spelled") and os.path.exists("left"), folder.result()
+
+
+def a_complete_record_only_looks_the_folder_up():
     for _ in range(2):
         expect(strace("--trace=%file", survey="top --record=complete"), 0, [], "Complete: 9 entries counted.")
     visits = [line for line in Path("trace").read_text().splitlines() if '"top' in line and "execve(" not in line]
-    assert not visits, visits
+    assert all("O_PATH" in line for line in visits), visits
 
 
 def only_helpers_touch_the_tree(survey):
@@ -193,4 +209,5 @@ os.symlink("records", "linked")
 only_helpers_touch_the_tree("top --record=linked/kept")
 only_helpers_touch_the_tree("top --record=linked/other --unsurveyed=linked/list")
 a_working_folder_that_hangs_is_not_waited_for()
-a_complete_record_opens_nothing()
+a_file_that_hangs_is_refused_and_a_folder_that_hangs_goes_by_its_spelling()
+a_complete_record_only_looks_the_folder_up()

@@ -67,8 +67,8 @@ def only_a_file_that_can_be_replaced_whole_is_written():
 
 
 def the_tree_and_the_record_are_left_alone():
-    finish(start(".", "--unsurveyed=list", cwd="top"), 2, "can't write", "Complete")
-    finish(start(os.path.abspath("top"), "--unsurveyed=list", cwd="top"), 2, "can't write", "Complete")
+    finish(start(".", "--unsurveyed=list", cwd="top"), 2, "can't write", "inside")
+    finish(start(os.path.abspath("top"), "--unsurveyed=list", cwd="top"), 2, "can't write", "inside")
     assert os.listdir("top") == ["sub"]
     finish(start(".", "--unsurveyed=../list", *STALL_SUB, cwd="top"), 1)
     expect_list([b"./sub/"])

@@ -63,6 +63,9 @@ def a_record_is_free_as_soon_as_its_surveyor_is_killed():
 def a_record_that_cannot_grow_costs_no_report():
     assert "Totals" not in finish(start("top", "--record=cramped", file_size=0), 2, "can't keep")
     assert not os.path.exists("cramped")
+    os.symlink("cramped", "link")
+    finish(start("top", "--record=link", file_size=0), 2, "can't keep")
+    assert os.path.islink("link")
     finish(start("top", "--record=cramped", file_size=1000), 2, "can't keep", "Complete: 101 entries")
 
     before = Path("cramped").read_bytes()
