@@ -818,3 +818,22 @@ test "a FILE whose helper dies goes by its spelling" with scenarios {
     expect run_command("to-top {option} new").exit_code == 0
   })
 }
+
+test "a disk that has dropped off isn't complete, and is surveyed once it's back" with scenarios {
+  with_tree(() => {
+    kept = "top --record kept --unsurveyed list --timeout 200ms"
+    expect run_command("{kept} --stall opening=.").exit_code == 1
+
+    io.rename("top", "disk")
+    io.make_folders("top")
+    bare = run_command(kept)
+    expect bare.exit_code == 1
+    expect bare.stdout.contains("listing failed (it's empty) 3 times; given up")
+    expect_list("list", ["top/"])
+
+    io.rename("disk", "top")
+    back = run_command(kept)
+    expect back.exit_code == 0 and back.stdout.ends_with("Complete: 8 entries counted.\n")
+    expect_list("list", [])
+  })
+}
