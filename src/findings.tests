@@ -4,6 +4,7 @@ import sim
 import ./history { Event, History }
 import ./journal { Note }
 import ./model { Entry, Fault, Few, Move, Seed, Tree, first_batch_size, totals_of }
+import ./protocol { Progress }
 import ./survey { Assignment, Step }
 import ./totals { Facts }
 import ./unsurveyed
@@ -439,4 +440,42 @@ test "each run gets further into a dead folder, and retries all that stalled bef
       == Spot { path: [], trouble: :slow_branch(tried, tried), fate: :given_up }
     expect tree.failures.size == stalls
   }
+}
+
+// Uses the run's options, at a bare mount point. Nothing is there but an empty top.
+fn Kept.add_bare_run(edit self, run: Run) -> Findings {
+  var survey = @resume(run.policy())
+  while survey.assign() is some(assigned) {
+    var assignment = assigned, bare = Tree.grow([])
+    gone = "no such file or directory"
+    reports: List<Progress> = match assignment.job.work {
+      _ if not assignment.job.folder.is_empty() => [:opened, :failed(gone), :closed]
+      :list => bare.reports_of(assignment.job)
+      :examine(names) =>
+        [Progress.opened] + names.map(_ => Progress.examined(:refused(gone))) + [:closed]
+    }
+
+    for progress in reports { _ = survey.record(edit assignment, progress) }
+  }
+
+  @notes.append(survey.take_notes())
+  Findings.of(survey)
+}
+
+type LaterRuns = List<(Run, Bool)> where it.size <= 3
+
+test "whenever the disk drops off between runs, nothing on it is passed over" (
+  seed: Seed,
+  more_seeds: List<Seed>,
+  first: Run,
+  later: LaterRuns,
+) {
+  var tree = rough_tree([seed] + more_seeds, 0), kept = Kept {}
+  _ = kept.add_run(edit tree, first)
+  for (run, is_bare) in later {
+    findings = if is_bare { kept.add_bare_run(run) } else { kept.add_run(edit tree, run).0 }
+    expect not findings.is_complete() or findings.totals == totals_of(tree.entries[1..])
+  }
+
+  expect kept.add_run(edit tree, calm_run).0.totals == totals_of(tree.entries[1..])
 }

@@ -134,6 +134,13 @@ pub fn Tree.perform(edit self, job: Job) -> List<Move> {
   moves
 }
 
+// What a helper says about this job, until it's over or the helper is lost.
+pub fn Tree.reports_of(edit self, job: Job) -> List<Progress> {
+  @perform(job).filter_map(move => {
+    if move.outcome is :report(progress) { some(progress) } else { none }
+  })
+}
+
 // Returns whether the folder closed.
 fn Tree.close(edit self, path: [Text], edit moves: List<Move>) -> Bool {
   step = Step { action: :close, path }

@@ -152,10 +152,7 @@ test "helpers that are abandoned at any byte, and then carry on, change no total
     bench.pool.hand_out_jobs(edit bench.survey)
     for key, helper in bench.pool.helpers {
       if helper.state is :busy(assignment) and not pipes.any(pipe => pipe.key == key) {
-        reports: List<Progress> = tree.perform(assignment.job).filter_map(move => {
-          if move.outcome is :report(progress) { some(progress) } else { none }
-        })
-
+        reports = tree.reports_of(assignment.job)
         pipes.push(Pipe { key, unwritten: lines_of(reports).into_bytes() })
       }
     }
