@@ -339,12 +339,12 @@ data Run { flakiness: Few, retries: Few, slack: Few, more_helpers: Few, saved_mo
 fn Run.policy(self) -> Policy { Policy { retries: @retries, branch_after: 2 + @slack } }
 
 // The notes that have been saved, and the moves that they were made from.
-data Kept { notes: List<Note> = [], history: History = History {} }
+data Kept { notes: List<Note> = [], history: History = History {}, runs: Int = 0 }
 
 fn Kept.resume(self, policy: Policy) -> Survey {
   var survey = Survey.new(policy)
   for note in @notes { expect survey.recall(note) }
-  survey.resume()
+  survey.resume(has_earlier_runs: @runs > 0)
   survey
 }
 
@@ -362,6 +362,7 @@ fn Kept.add_run(edit self, edit tree: Tree, run: Run) -> (Findings, History) {
   if last_save is none { @notes.append(survey.take_notes()) }
   (findings, history) = last_save else ending
   @history.events.extend(history.events)
+  @runs += 1
   (findings, history)
 }
 
@@ -374,10 +375,16 @@ test "however often it's killed and resumed, a survey asks for nothing twice and
   runs: FewRuns,
 ) {
   var tree = rough_tree(seeds, 0), kept = Kept {}
-  for run in runs { _ = kept.add_run(edit tree, run) }
-  (findings, _) = kept.add_run(edit tree, calm_run)
+  reports = (runs + [calm_run]).map(run => kept.add_run(edit tree, run).0)
+  findings = reports[runs.size]
   expect findings.totals == totals_of(tree.entries[1..])
-  expect findings.gaps.size == tree.entries.count(entry => entry.answer is :refused(_))
+
+  // Only a first run can find that the top is empty.
+  if seeds.is_empty() and not reports[0].is_complete() {
+    expect findings.gaps == [Gap { path: [], missing: :listing }]
+  } else {
+    expect findings.gaps.size == tree.entries.count(entry => entry.answer is :refused(_))
+  }
 
   var settled = List<Step>()
   for event in kept.history.events {
@@ -459,6 +466,7 @@ fn Kept.add_bare_run(edit self, run: Run) -> Findings {
   }
 
   @notes.append(survey.take_notes())
+  @runs += 1
   Findings.of(survey)
 }
 

@@ -11,7 +11,7 @@ import ./totals { ByteCount, Facts, Kind }
 // Linux follows no more than this in one path.
 const most_links = 40
 
-// The system's reason for failing a call.
+// Why a step failed, which is usually the system's reason for failing a call.
 type Refusal { reason: Text }
 
 // Does each job that arrives on standard input, until that ends.
@@ -112,6 +112,7 @@ fn descend(edit folder: io.Folder, job: Job, report: fn(Progress) fails io.Error
 // Reads only names, a batch at a time, so those that come before a bad block aren't lost.
 fn list(folder: io.Folder, job: Job, report: fn(Progress) fails io.Error) {
   var names = next_names(folder, from_start: true)
+  is_empty = names.is_empty()
   while not names.is_empty() {
     report(:found(names))
     rehearse(job, :listing)
@@ -119,6 +120,7 @@ fn list(folder: io.Folder, job: Job, report: fn(Progress) fails io.Error) {
   }
 
   rehearse(job, :listing)  // An empty folder has no first batch.
+  if is_empty and not job.may_be_empty { fail Refusal { reason: "it's empty" } }
 }
 
 fn next_names(folder: io.Folder, from_start: Bool) -> List<Text> {

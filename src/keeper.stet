@@ -48,7 +48,7 @@ pub fn Keeper.open(
   }
 
   if is_rehearsal and not was_rehearsal { record.add(:rehearsal) }
-  survey.resume()
+  survey.resume(has_earlier_runs: not record.is_new)
   counted = survey.nodes.sum(node => node.folder.ledger.totals.entries())
   resumed_with = if record.is_new { none } else { some(counted) }
   Keeper { file, record, saved_at: Clock.monotonic(), resumed_with, was_rehearsal }

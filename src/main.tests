@@ -837,3 +837,27 @@ test "a disk that has dropped off isn't complete, and is surveyed once it's back
     expect_list("list", [])
   })
 }
+
+test "a resumed listing of FOLDER needs names, though they needn't be new" with scenarios {
+  with_tree(() => {
+    expect run_command("top --record kept --stall listing=. --retries 0").exit_code == 1
+    io.rename("top", "disk")
+    io.make_folders("top")
+    expect run_command("top --record kept").stdout.contains("failed (it's empty) 3 times; given up")
+
+    io.rename("disk", "top")
+    expect run_command("top --record kept").stdout.ends_with("Complete: 8 entries counted.\n")
+  })
+}
+
+test "a first run's empty FOLDER is complete, and so is any run's empty subfolder" with scenarios {
+  with_tree(() => {
+    io.make_folders("top/bare")
+    for _ in 0..2 {
+      expect run_command("top/bare --record bare.rec").exit_code == 0
+    }
+
+    expect run_command("top --record kept --stall opening={each(".", "bare")}").exit_code == 1
+    expect run_command("top --record kept").stdout.ends_with("Complete: 9 entries counted.\n")
+  })
+}

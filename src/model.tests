@@ -169,6 +169,11 @@ fn Tree.work(edit self, job: Job) -> List<Move> {
       first = names.first_items(first_batch_size)
       moves.push(Move { step, outcome: :report(:found(first)) })
       if @goes_wrong(step, edit moves) { return moves }
+      if names.is_empty() and not job.may_be_empty {
+        moves.push(Move { step, outcome: :report(:failed("it's empty")) })
+        return moves
+      }
+
       moves.push(Move { step, outcome: :report(:found(names[first.size..])) })
       moves.push(Move { step, outcome: :report(:listed) })
     }

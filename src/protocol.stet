@@ -12,8 +12,14 @@ pub type Names = List<Text> where it.size > 0
 // it stalls.
 pub type Work = list | examine(Names)
 
-// `folder` is the names that lead down from the top of the tree.
-pub data Job { folder: List<Text>, work: Work, stall_at: StallPoint? = none }
+// `folder` is the names that lead down from the top of the tree. Unless `may_be_empty`, a listing
+// that gets no names fails.
+pub data Job {
+  folder: List<Text>,
+  work: Work,
+  may_be_empty: Bool = true,
+  stall_at: StallPoint? = none,
+}
 
 // Where a helper is told to stall in a rehearsal. A listing stalls after its first batch.
 pub type StallPoint = opening(depth: Int) | listing | entry(name: Text)

@@ -32,11 +32,12 @@ pub fn Survey.recall(edit self, note: Note) -> Bool {
 }
 
 // Queues just what the recalled notes leave unsurveyed, and makes notes from now on.
-pub fn Survey.resume(edit self) {
+pub fn Survey.resume(edit self, has_earlier_runs: Bool) {
   claim every duty: Duty { not @is_loose(duty) }
   claim @queues_nothing_counted()
 
   @is_kept = true
+  @has_earlier_runs = has_earlier_runs
   @fresh = []
   @leftovers = Deque()
   for at in 0..@nodes.size {

@@ -33,6 +33,7 @@ pub type Survey {
   // The notes that haven't been taken yet. A survey that isn't kept makes none.
   notes: List<Note> = [],
   is_kept: Bool = false,
+  has_earlier_runs: Bool = false,
 }
   // There's one node for the top, one for each folder that was counted, and no other.
   claim @nodes.size > 0 and @nodes[0].parent is none
@@ -139,7 +140,9 @@ pub fn Survey.assign(edit self) -> Assignment? {
       continue
     }
 
-    job = Job { folder: @path_of(piece.place), work: piece.work }
+    // An empty top may be the bare mount point of a disk that has dropped off since the last run.
+    may_be_empty = not (@has_earlier_runs and Int(piece.place) == 0)
+    job = Job { folder: @path_of(piece.place), work: piece.work, may_be_empty }
     @next_job += 1
     return Assignment { job, number: @next_job - 1, route }
   }

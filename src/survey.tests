@@ -76,7 +76,7 @@ test "a report that's out of turn is rejected" {
 test "an opening that two helpers stalled on together is recalled as having recovered" {
   policy = Policy { retries: 2, branch_after: 16 }
   var survey = Survey.new(policy), later = Survey.new(policy)
-  survey.resume()
+  survey.resume(has_earlier_runs: false)
   _ = survey.play([:opened, :found(["a", "b"]), :listed])
   _ = survey.play([:opened, a_folder, a_folder])
   for stuck in [survey.play([]), survey.play([])] {
