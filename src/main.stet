@@ -66,6 +66,10 @@ fn start_survey(options: Options) -> Outcome {
   claim if options.record is none { Keeper.open never called }
   claim before run_survey(_, _, _, file) { (file is none) == (options.unsurveyed is none) }
 
+  // Nothing prints to standard error in a way that holds up the survey until it's read. Locking
+  // the record would only print if it waited, which it never does.
+  claim never uses Log except [io.File.lock]
+
   // Nothing is surveyed or reported after a refusal.
   claim before run_survey { options.record is none or Keeper.open returned _ }
 
