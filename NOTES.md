@@ -13,7 +13,7 @@
 7. A survey writes nothing to the tree. An access time doesn't count as a write.
 8. However often a survey of an unchanging tree is stopped, killed and resumed, nothing counts twice, and once it's complete its totals are those of one untroubled survey.
 9. The storage is never asked again for an answer or a finished listing that the record has counted.
-10. A kill or a power cut loses at most the last five seconds' findings, and leaves a record that can be used.
+10. A kill or a power cut loses at most the last five seconds' findings, whoever is reading, and leaves a record that can be used.
 11. A refused record is left unchanged, and nothing is surveyed.
 12. The `--unsurveyed` list names all that the report calls unsurveyed, each path once, and nothing else.
 13. Its file is never left with only part of a list.
@@ -43,3 +43,5 @@
 - The list goes to a regular file, a link to one, or /dev/null. A pipe or any other device gets "can't write", since it could be left with part of a list.
 - A list that's the record gets "can't write", after the report.
 - A report counts as printed if its reader stopped reading, as `head` does, so the list is written. If standard output fails in any other way, the old list stays.
+- At its end, a run waits for its notices to be read, and gives up after two seconds in which none is. If standard error is standard output too, it waits for as long as that takes. After a signal it waits for a second before the report, and a second after.
+- A signal cuts a lookup's ten seconds to two more.

@@ -8,6 +8,7 @@ import ./folder { BranchLimit, Policy }
 import ./helper
 import ./journal { Note }
 import ./keeper { Keeper }
+import ./notices { Backlog, Notices, say }
 import ./placement { Output }
 import ./pool { Pool }
 import ./protocol { Errand }
@@ -59,16 +60,24 @@ table Outcome | exit_code: u8 {
 // How long a survey that's been told to stop may take over its report.
 const time_to_report = 1m
 
-fn say(message: Str) { io.print_error("survey: {message}") }
+fn survey_to_the_end(options: Options) -> Outcome {
+  // Nothing prints to standard error in a way that holds up the survey until it's read. Locking
+  // the record would only print if it waited, which it never does.
+  claim never uses Log except [io.File.lock]
+
+  outcome = start_survey(options) catch e {
+    say("{e}")
+    :broke_down
+  }
+
+  notices.flush()
+  outcome
+}
 
 fn start_survey(options: Options) -> Outcome {
   claim never uses files except [Keeper.open, pool.look_up, run_survey]
   claim if options.record is none { Keeper.open never called }
   claim before run_survey(_, _, _, file) { (file is none) == (options.unsurveyed is none) }
-
-  // Nothing prints to standard error in a way that holds up the survey until it's read. Locking
-  // the record would only print if it waited, which it never does.
-  claim never uses Log except [io.File.lock]
 
   // Nothing is surveyed or reported after a refusal.
   claim before run_survey { options.record is none or Keeper.open returned _ }
@@ -134,7 +143,12 @@ fn run_survey(
   proved require every duty: Duty { not survey.is_loose(duty) }
 
   // Only helpers touch the tree. Starting one uses just this program's own file.
-  claim never uses files except [exec.start, Record.save, ListFile.save]
+  claim never uses files except [
+    exec.start,
+    Record.save,
+    ListFile.save,
+    notices.is_standard_output_too,
+  ]
 
   // However the survey ends, what it found isn't thrown away.
   claim report.write called and io.write_stdout called
@@ -165,6 +179,7 @@ fn run_survey(
   for rule in pool.rehearsal.unused_rules() { say("--stall {rule} matched nothing") }
   drop(pool)  // Its helpers may have taken every descriptor, and the list needs some.
 
+  notices.flush()
   findings = Findings.of(survey)
   is_rehearsal = options.is_rehearsal() or keeper?.was_rehearsal == true
   text = report.write(top, findings, keeper?.resumed_with, is_rehearsal)
@@ -201,12 +216,11 @@ fn main() -> u8 {
   options = cli.read<Options>("survey") catch e { return cli.report(e) }
   if options.as_helper { return run_helper(options.folder.text()) }
 
-  (outcome, received) = sockets.until_signal(
-    [:int, :term],
-    time_to_report,
-    () => start_survey(options),
-  ) catch e {
-    return io.report(Outcome.broke_down.exit_code, "survey: {e}")
+  (outcome, received) = with Notices = Backlog.new() {
+    tasks.cancel_when(
+      () => sockets.until_signal([:int, :term], time_to_report, () => survey_to_the_end(options)),
+      notices.print_all,
+    )
   }
 
   if received is some(signal) { Signals.exit_with_signal(signal) }

@@ -861,3 +861,20 @@ test "a first run's empty FOLDER is complete, and so is any run's empty subfolde
     expect run_command("top --record kept").stdout.ends_with("Complete: 9 entries counted.\n")
   })
 }
+
+test "a signal doesn't wait for a lookup that hangs, or let a link through" with scenarios {
+  with_lost_paths(["top"], hangs: true, () => {
+    file_details.make_symlink("top/a", "to-a")
+    file = each("list", "to-a")
+    process = start_command("top --record kept --unsurveyed {file}")
+    _ = tasks.sleep(each(10ms, 20ms, 30ms, 1s))
+    process.signal(:term)
+    expect process.wait_for_exit(5s) == 143 and read_file_bytes("top/a") == "abc".bytes
+    if file == "list" {
+      expect process.stdout().ends_with("Incomplete: 0 entries counted, 1 part unsurveyed.\n")
+      expect_list("list", ["top/"])
+    } else {
+      expect process.stdout() == "" and process.stderr().contains("inside")
+    }
+  })
+}

@@ -15,6 +15,9 @@ const least_time_to_start = 30s
 
 const time_to_look_up = 10s
 
+// A survey that's told to stop has ten seconds in all.
+const time_to_look_up_after_signal = 2s
+
 // A process that's stuck in the kernel may outlast SIGKILL, so it isn't waited for.
 const disposal = exec.StopOptions { signal: :kill, grace: 0s, after_kill: 1s }
 
@@ -163,14 +166,19 @@ pub fn Lookup.path(self) -> Text? {
 // Any path may lead into the tree, and the working folder may be there, so this is left to a
 // helper.
 pub fn look_up(errand: Errand, path: system.Setting) -> Lookup {
+  lookup = run_errand(errand, path, time_to_look_up)
+  if not tasks.is_canceled() { return lookup }
+
+  // The record and the list are still written after a signal, so the answer is still needed.
+  tasks.uncanceled(forever, () => run_errand(errand, path, time_to_look_up_after_signal))
+}
+
+fn run_errand(errand: Errand, path: system.Setting, timeout: Duration) -> Lookup {
   // Its links may lead anywhere, so that's where this helper may read.
   settings = helper_settings(if errand == :probe { "probe" } else { "locate" }, "/")
   options = exec.Start { error: :discard, argv0: "survey", settings }
   command: exec.Command = "/proc/self/exe --as-helper -- {exec.any_argument(path)}"
-  run = tasks.uncanceled(
-    forever,
-    () => exec.run(command, options, time_to_look_up, stop: disposal),
-  ) catch e {
+  run = exec.run(command, options, timeout, stop: disposal) catch e {
     return if e.reason == :timed_out { :hangs } else { :unknown }
   }
 

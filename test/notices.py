@@ -1,8 +1,11 @@
 #!/usr/bin/env python3
 """Runs the built program with a standard error that nobody reads."""
+import contextlib
 import os
 import pty
+import resource
 import signal
+import socket
 import subprocess
 import termios
 import time
@@ -10,12 +13,47 @@ from concurrent.futures import ThreadPoolExecutor
 from pathlib import Path
 
 STALL_FOR_LONG = ["--timeout=200ms", "--stall=entry=d1/f1", "--retries=1000"]
+STALL_BRIEFLY = ["--timeout=2s", "--stall=entry=d1/f1", "--retries=1"]
+NOTICE = "survey: top/d1/f1: entry stalled\n"
 
 
-class PausedTerminal:
+class Stream:
+    def read_to_end(self):
+        os.close(self.writer)
+        chunks = []
+        with contextlib.suppress(OSError):  # A terminal ends with an error.
+            while chunk := os.read(self.reader, 65536):
+                chunks.append(chunk)
+        return b"".join(chunks).decode().lstrip("\0").replace("\r", "")
+
+    def fill(self):
+        os.set_blocking(self.writer, False)
+        with contextlib.suppress(BlockingIOError):
+            while True:
+                os.write(self.writer, bytes(4096))
+        os.set_blocking(self.writer, True)
+
+
+class FullPipe(Stream):
+    def __init__(self):
+        self.reader, self.writer = os.pipe()
+        self.fill()
+
+
+class FullSocket(Stream):
+    def __init__(self):
+        self.reader, self.writer = (end.detach() for end in socket.socketpair())
+        self.fill()
+
+
+class PausedTerminal(Stream):
     def __init__(self):
         self.reader, self.writer = pty.openpty()
         termios.tcflow(self.writer, termios.TCOOFF)  # This is what Ctrl-S does.
+
+    def read_to_end(self):
+        termios.tcflow(self.writer, termios.TCOON)
+        return super().read_to_end()
 
 
 def start(name, *options, stderr, stdout=subprocess.PIPE):
@@ -53,13 +91,56 @@ def sigterm_saves_reports_lists_and_ends(name, stream):
     expect_saved(name)
 
 
+def a_survey_ends_by_itself(name, stream):
+    report, exit_code = finish(start(name, *STALL_BRIEFLY, stderr=stream.writer), within=60)
+    assert exit_code == 1 and "Incomplete: 5,099 entries counted" in report, (name, report)
+    assert os.get_blocking(stream.writer)
+
+
+def a_reader_who_comes_back_gets_every_notice(name, stream):
+    surveyor = start(name, *STALL_BRIEFLY, "--retries=5", stderr=stream.writer)
+    time.sleep(6)
+    assert stream.read_to_end() == NOTICE * 6, name
+    assert finish(surveyor, within=10)[1] == 1
+
+
+def notices_come_before_the_report_on_a_stream_that_has_both(name, stream):
+    surveyor = start(name, *STALL_BRIEFLY, stderr=stream.writer, stdout=stream.writer)
+    time.sleep(12)
+    output = stream.read_to_end()
+    assert output.startswith(NOTICE * 2 + "Trouble spots\n") and output.endswith("unsurveyed.\n"), (name, output)
+    assert finish(surveyor, within=10)[1] == 1
+
+
+def a_save_that_fails_holds_nothing_up(name, stream):
+    surveyor = start(name, *STALL_FOR_LONG, stderr=stream.writer)
+    while not os.path.exists(f"{name}.rec") or os.path.getsize(f"{name}.rec") < 10_000:
+        time.sleep(0.1)
+    resource.prlimit(surveyor.pid, resource.RLIMIT_FSIZE, (1000, resource.RLIM_INFINITY))
+    time.sleep(3)
+    resource.prlimit(surveyor.pid, resource.RLIMIT_FSIZE, (resource.RLIM_INFINITY,) * 2)
+    size = os.path.getsize(f"{name}.rec")
+    time.sleep(5)
+    is_saving = os.path.getsize(f"{name}.rec") > size
+    surveyor.terminate()
+    report, exit_code = finish(surveyor, within=10)
+    assert is_saving and exit_code == -signal.SIGTERM and "Incomplete: 5,099 entries" in report, (name, is_saving, report)
+
+
 for folder in range(100):
     os.makedirs(f"top/d{folder}")
     for number in range(50):
         Path(f"top/d{folder}/f{number}").touch()
 
-CASES = [a_kill_loses_nothing_that_was_found_in_good_time, sigterm_saves_reports_lists_and_ends]
-STREAMS = [PausedTerminal]
+CASES = [
+    a_kill_loses_nothing_that_was_found_in_good_time,
+    sigterm_saves_reports_lists_and_ends,
+    a_survey_ends_by_itself,
+    a_reader_who_comes_back_gets_every_notice,
+    notices_come_before_the_report_on_a_stream_that_has_both,
+    a_save_that_fails_holds_nothing_up,
+]
+STREAMS = [PausedTerminal, FullPipe, FullSocket]
 with ThreadPoolExecutor(len(CASES) * len(STREAMS)) as threads:
     runs = [threads.submit(case, f"{case.__name__}-{kind.__name__}", kind()) for case in CASES for kind in STREAMS]
 for run in runs:
