@@ -146,6 +146,21 @@ def what_failed_in_an_earlier_run_has_recovered_once_it_answers():
         os.remove("failed")
 
 
+def a_folder_that_contains_itself_counts_once():
+    os.makedirs("damaged/loop")
+    Path("damaged/f").touch()
+    expect(
+        survey_with(OPEN, "poke_enter=@arg2=2e00", "loop", survey="damaged --unsurveyed=loops"),  # It opens ".".
+        1,
+        [],
+        "loop opening failed (it contains itself) 3 times; given up",
+        "files 1",
+        "folders 1",
+        "Incomplete: 2 entries counted, 1 part unsurveyed.",
+    )
+    assert Path("loops").read_bytes() == b"damaged/loop/\0"
+
+
 def a_working_folder_that_hangs_is_not_waited_for():
     run = survey_with(OPEN, HANG, ".", survey="top --record=unplaced")
     expect(run, 2, ["survey: can't keep the survey in unplaced: no helper could find the working folder"])
@@ -202,6 +217,7 @@ names_that_each_replacement_lists_again_count_once()
 whichever_call_hangs_the_blame_goes_to_what_it_was_about()
 a_close_that_hangs_is_blamed_on_its_folder_and_loses_no_answer()
 what_failed_in_an_earlier_run_has_recovered_once_it_answers()
+a_folder_that_contains_itself_counts_once()
 only_helpers_touch_the_tree("top")
 only_helpers_touch_the_tree("top --record=kept")
 os.mkdir("records")
