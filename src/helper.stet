@@ -61,15 +61,32 @@ fn send(message: Message) { io.write_stdout(message.line()) }
 
 fn perform(top: Path, job: Job, report: fn(Progress) fails io.Error) {
   rehearse(job, :opening(0))
-  var folder = ask(() => io.Folder.open_to_read(top)) catch refusal {
+  var route = Set<Identity>()
+  var folder = enter(edit route, () => io.Folder.open_to_read(top)) catch refusal {
     report(:failed(refusal.reason))
     return
   }
 
   report(:opened)
-  last = work(edit folder, job, report) catch Refusal(refusal) { :failed(refusal.reason) }
+  last = work(edit folder, edit route, job, report) catch Refusal(refusal) {
+    :failed(refusal.reason)
+  }
+
   report(last)
   close(folder, report)
+}
+
+// The folders that a job has opened on its way down.
+type Route = Set<Identity>
+data Identity { device: Int, inode: Int }
+
+// Opens the next folder, unless it's one from higher up, as it may be on damaged storage.
+fn enter(edit route: Route, open: fn() -> io.Folder fails io.Error) -> io.Folder {
+  folder = ask(open)
+  metadata = ask(() => file_details.metadata_of(folder))
+  is_new = route.add(Identity { device: metadata.device, inode: metadata.inode })
+  if not is_new { fail Refusal { reason: "it contains itself" } }
+  folder
 }
 
 // Closing can hang too, so it's a step like any other. A folder that was just left to be dropped
@@ -80,13 +97,18 @@ fn close(take folder: io.Folder, report: fn(Progress) fails io.Error) {
 }
 
 // Starts from the top folder, and makes all of the work's reports but the last, which it returns.
-fn work(edit folder: io.Folder, job: Job, report: fn(Progress) fails io.Error) -> Progress {
+fn work(
+  edit folder: io.Folder,
+  edit route: Route,
+  job: Job,
+  report: fn(Progress) fails io.Error,
+) -> Progress {
   // A listing is only called over once the system has said that there are no more names.
   claim if succeeds and result is :listed {
     last FileInfo.read_names returned :ok(entries) and entries.is_empty()
   }
 
-  descend(edit folder, job, report)
+  descend(edit folder, edit route, job, report)
   match job.work {
     :list => {
       list(folder, job, report)
@@ -100,10 +122,15 @@ fn work(edit folder: io.Folder, job: Job, report: fn(Progress) fails io.Error) -
 }
 
 // Opens one name at a time, which follows no link, works at any depth and shows which folder hangs.
-fn descend(edit folder: io.Folder, job: Job, report: fn(Progress) fails io.Error) {
+fn descend(
+  edit folder: io.Folder,
+  edit route: Route,
+  job: Job,
+  report: fn(Progress) fails io.Error,
+) {
   for index, name in job.folder {
     rehearse(job, :opening(index + 1))
-    below = ask(() => folder.subfolder(name))
+    below = enter(edit route, () => folder.subfolder(name))
     report(:opened)
     close(replace(edit folder, below), report)
   }

@@ -68,3 +68,17 @@ test "no error in opening or listing a folder makes it look empty" {
   Disk.open.answer_next(:failed(reason))
   expect reports_of(Job { folder: [], work: :list }) is [:failed(_)]
 }
+
+test "a folder only contains itself if both its device and its inode are the same" {
+  Fs.files["top/a/note"] = []
+  top = file_details.metadata("top", follow: true) else panic("it was just made")
+  (device, inode) = (top.device + each(0, 1), top.inode + each(0, 1))
+  FileInfo.stat_of.answer_next(:ok(top))
+  FileInfo.stat_of.answer_next(:ok(unix.Metadata { ..top, device, inode }))
+  reports = reports_of(Job { folder: ["a"], work: :list })
+  if device == top.device and inode == top.inode {
+    expect reports == [:opened, :failed("it contains itself"), :closed]
+  } else {
+    expect reports.has(:listed)
+  }
+}
