@@ -961,3 +961,13 @@ test "however its folders lead to each other, a survey ends, and names just thos
     },
   )
 }
+
+test "a slow branch whose entries then give errors is given up" with scenarios {
+  with_tree(() => {
+    expect run_command("top --record kept --timeout 200ms --stall branch=photos").exit_code == 1
+    for name in ["a", "b", "c"][..each(1..=3)] { io.remove("top/photos/{name}") }
+    run = run_command("top --record kept")
+    expect run.exit_code == 1
+    expect run.stdout.contains("slow branch: of 3 entries tried, 3 stalled; given up")
+  })
+}
