@@ -136,10 +136,28 @@ spec fn has_had_its_retries(folder: Folder, policy: Policy, spot: Spot) -> Bool 
   }
 }
 
+// Whether a gap names any of what the step or branch at this spot was to find. Opening and closing
+// find nothing themselves.
+spec fn leaves_out(folder: Folder, spot: Spot) -> Bool {
+  match spot.trouble {
+    :step(:open | :close, _) => false
+    :step(:list, _) => is_lacking(folder, Gap { path: [], missing: :listing })
+    :step(:examine, _) => is_lacking(folder, Gap { path: spot.path, missing: :entry })
+    :slow_branch(_, _) => any name: Text {
+      is_lacking(folder, Gap { path: [name], missing: :entry })
+    }
+  }
+}
+
 // Its paths start at the folder.
 fn spots_in(folder: Folder, policy: Policy) -> List<Spot> {
   claim every spot in result {
     if spot.fate == :given_up { has_had_its_retries(folder, policy, spot) }
+  }
+
+  // Nothing that's left out is called recovered.
+  claim every spot in result {
+    if spot.fate == :recovered { not leaves_out(folder, spot) }
   }
 
   retries = policy.retries

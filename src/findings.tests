@@ -132,6 +132,7 @@ fn paths_left(history: History, tree: Tree) -> List<Text> {
 }
 
 // The totals, gaps and list say just what has been heard, and each step that failed is on the map.
+// A slow branch has recovered just when all that it listed is counted.
 fn expect_accounts_for(history: History, tree: Tree, findings: Findings) {
   answered = tree.entries.filter(entry => history.answered_at(entry.path) is not none)
   expect findings.totals == totals_of(answered)
@@ -162,6 +163,14 @@ fn expect_accounts_for(history: History, tree: Tree, findings: Findings) {
   expect findings.gaps.map(gap => gap.with_sorted_names()) == gaps.sorted_by(gap => gap.path[..])
   expect unsurveyed.paths_of("top", findings.gaps)
     == paths_left(history, tree).map(path => copy path.bytes)
+
+  for spot in findings.spots.filter(spot => spot.trouble is :slow_branch(_, _)) {
+    is_all_counted = history.listed_in(spot.path).all(path => {
+      history.answered_at(path) is not none and tree.at(path).answer is :facts(_)
+    })
+
+    expect (spot.fate == :recovered) == is_all_counted
+  }
 
   for step in tree.failures {
     expect history.causes(step).is_empty() or findings.spots.any(spot => {
