@@ -6,7 +6,7 @@
 ## Rules that must always hold
 1. No entry is counted twice, however many helpers report it.
 2. No branch or stalled entry is given up before it has had all its allowed retries, and nothing that keeps stalling is retried forever.
-3. Whatever the totals leave out is named as unsurveyed. A survey with a gap never says that it's complete.
+3. Whatever the totals leave out is named as unsurveyed. A survey with a gap never says that it's complete, and nothing that's left out is called recovered.
 4. One stalled entry never keeps its listed siblings from being tried.
 5. A stall is blamed on the entry or folder that caused it, and not on its neighbors.
 6. The surveyor never hangs on the tree: only helpers touch it, and nobody waits for an abandoned helper.
@@ -27,6 +27,7 @@
 - Closing a folder is a step of its own. A stall there after a job's work is shown as "nothing lost", and isn't retried. One on the way to a subfolder is retried like an opening, and if it's given up, so is the work in the subfolders. If it then passes, that's "nothing lost" within a run, and "recovered" in a later one. An error in closing is only passed on to standard error.
 - Retries are handed out only when no fresh work is waiting.
 - The map calls a folder a slow branch if its untried entries were held back, or if at least two entries stalled and they're more than half of those tried. Other stalled entries are shown by themselves.
+- A slow branch is "recovered" only when all its listed entries are counted. An entry that gave an error in this run counts as given up.
 - A helper has 30 seconds to start, or the timeout if that's longer. Each one that doesn't start leaves the survey with one fewer, and with none left it reports what it has. But if a replacement fails to start beside the process that it replaces, it's tried again once that has gone, or after a second.
 - A helper's report that's malformed or out of turn ends the survey, which reports what it has, with exit code 2.
 - Time for which the surveyor is suspended doesn't count toward a timeout, beyond a tenth of it. A stall may be noticed a tenth late.

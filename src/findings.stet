@@ -212,6 +212,8 @@ fn slow_branch(folder: Folder, policy: Policy) -> Spot? {
   is_held_back = waiting.any(name => folder.holds_back(name, policy.branch_after))
   if not (is_held_back or (stalled >= 2 and 2 * stalled > tried)) { return none }
 
+  // An entry that gave an error in this run is no longer waiting, and has been given up.
+  is_all_counted = waiting.is_empty() and folder.refusals.is_empty()
   is_given_up = waiting.all(name => {
     folder.holds_back(name, policy.branch_after)
       or (folder.suspects.get(name) is some(tries) and tries.are_used_up(policy.retries))
@@ -220,7 +222,7 @@ fn slow_branch(folder: Folder, policy: Policy) -> Spot? {
   Spot {
     path: [],
     trouble: :slow_branch(stalled, tried),
-    fate: fate_of(waiting.is_empty(), is_given_up),
+    fate: fate_of(is_all_counted, is_given_up),
   }
 }
 
