@@ -759,16 +759,81 @@ test "names that only begin like FOLDER's are outside it" with scenarios {
 
   scenarios.run(main, autostart: false, files: files, other_programs: _ => main(), () => {
     kept = "top --record top.rec --timeout 500ms --retries 0"
-    expect run_command("{kept} --unsurveyed top.left/list --stall opening=.").exit_code == 1
+    first = run_command("{kept} --unsurveyed top.left/list --stall opening=.")
+    expect first.exit_code == 1
+    expect first.stdout == """
+      Trouble spots
+        top  opening stalled; given up
+
+      Unsurveyed
+        top  whatever wasn't listed in this folder
+
+      Totals
+        files           0
+        folders         0
+        links           0
+        others          0
+        bytes in files  0  0 B
+
+      This was a rehearsal, with helpers told to stall.
+
+      Incomplete: 0 entries counted, 1 part unsurveyed.
+
+      """
     expect_list("top.left/list", ["top/"])
+    expect io.list_names("top.left") == ["list", "note"]
 
     second = run_command("{kept} --stall branch=old")
-    expect second.stdout.contains("old  slow branch: of 2 entries tried, 2 stalled; given up")
-    expect second.stdout.ends_with("Incomplete: 4 entries counted, 2 parts unsurveyed.\n")
+    expect second.exit_code == 1
+    expect second.stdout == """
+      Trouble spots
+        top    opening stalled; recovered
+          old  slow branch: of 2 entries tried, 2 stalled; given up
+            x  entry stalled; given up
+            y  entry stalled; given up
+
+      Unsurveyed
+        top/old/x  this entry, and anything below it
+        top/old/y  this entry, and anything below it
+
+      Totals
+        files           1
+        folders         3
+        links           0
+        others          0
+        bytes in files  3  3 B
+
+      Resumed with 0 entries already counted.
+
+      This was a rehearsal, with helpers told to stall.
+
+      Incomplete: 4 entries counted, 2 parts unsurveyed.
+
+      """
 
     third = run_command("top --record top.rec")
-    expect third.stdout.contains("old  slow branch: of 2 entries tried, 2 stalled; recovered")
-    expect third.exit_code == 0 and third.stdout.ends_with("Complete: 6 entries counted.\n")
+    expect third.exit_code == 0
+    expect third.stdout == """
+      Trouble spots
+        top    opening stalled; recovered
+          old  slow branch: of 2 entries tried, 2 stalled; recovered
+            x  entry stalled; recovered
+            y  entry stalled; recovered
+
+      Totals
+        files            3
+        folders          3
+        links            0
+        others           0
+        bytes in files  15  15 B
+
+      Resumed with 4 entries already counted.
+
+      This was a rehearsal, with helpers told to stall.
+
+      Complete: 6 entries counted.
+
+      """
   })
 }
 
