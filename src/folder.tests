@@ -91,3 +91,11 @@ test "however often a listing failed in earlier runs, new names renew its retrie
   _ = folder.found(["a"])
   expect folder.failed_to_list(stall_of(1), retries: 1)
 }
+
+test "suspects are resumed in the order that they first stalled, whatever errors came before" {
+  var folder = Folder.new()
+  _ = folder.found(["a", "b"])
+  expect folder.recall(:failed_to_examine("a", :refused("I/O error")))
+  for name in ["b", "a"] { expect folder.recall(:failed_to_examine(name, :stalled)) }
+  expect folder.waiting_suspects() == [["b"], ["a"]]
+}

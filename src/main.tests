@@ -1036,3 +1036,197 @@ test "a slow branch whose entries then give errors is given up" with scenarios {
     expect run.stdout.contains("slow branch: of 3 entries tried, 3 stalled; given up")
   })
 }
+
+fn with_files(files: [(Str, [u8])], scene: fn()) {
+  scenarios.run(main, autostart: false, files: files, other_programs: _ => main(), scene)
+}
+
+test "a listing, an opening and an entry can each recover in one run" with scenarios {
+  with_files(
+    [("top/photos/a", "abc"), ("top/photos/b", "hello"), ("top/mail/inbox", "1234567")],
+    () => {
+      stalls = "--stall listing:1=mail --stall opening:1=photos --stall entry:2=photos/b"
+      run = run_command("top --timeout 500ms {stalls}")
+      expect run.exit_code == 0
+      expect run.stdout == """
+        Trouble spots
+          top
+            mail    listing stalled; recovered
+            photos  opening stalled; recovered
+              b     entry stalled 2 times; recovered
+
+        Totals
+          files            3
+          folders          2
+          links            0
+          others           0
+          bytes in files  15  15 B
+
+        This was a rehearsal, with helpers told to stall.
+
+        Complete: 5 entries counted.
+
+        """
+    },
+  )
+}
+
+test "a slow branch is given up if one of its entries is, though another recovers" with scenarios {
+  with_files([("top/old/x", "abc"), ("top/old/y", "hello")], () => {
+    stalls = "--stall branch:1=old --stall entry:1=old/x --stall entry:2=old/y"
+    run = run_command("top --timeout 500ms --retries 1 {stalls}")
+    expect run.exit_code == 1
+    expect run.stdout == """
+      Trouble spots
+        top
+          old  slow branch: of 2 entries tried, 2 stalled; given up
+            x  entry stalled; recovered
+            y  entry stalled 2 times; given up
+
+      Unsurveyed
+        top/old/y  this entry, and anything below it
+
+      Totals
+        files           1
+        folders         1
+        links           0
+        others          0
+        bytes in files  3  3 B
+
+      This was a rehearsal, with helpers told to stall.
+
+      Incomplete: 2 entries counted, 1 part unsurveyed.
+
+      """
+  })
+}
+
+test "a missing folder is retried, and then reported and listed" with scenarios {
+  with_tree(() => {
+    run = run_command("nowhere --retries 1 --unsurveyed list")
+    expect run.exit_code == 1
+    expect run.stdout == """
+      Trouble spots
+        nowhere  opening failed (no such file or directory) 2 times; given up
+
+      Unsurveyed
+        nowhere  whatever wasn't listed in this folder
+
+      Totals
+        files           0
+        folders         0
+        links           0
+        others          0
+        bytes in files  0  0 B
+
+      Incomplete: 0 entries counted, 1 part unsurveyed.
+
+      """
+    expect_list("list", ["nowhere/"])
+  })
+}
+
+test "a rule that leads out of FOLDER is rejected" with scenarios {
+  with_tree(() => {
+    run = run_command("top --stall entry=../a")
+    expect run.exit_code == 2 and run.stdout == "" and run.stderr.contains("KIND=PATH")
+  })
+}
+
+test "a record may be reached through FOLDER, and is still known from the list" with scenarios {
+  with_files([("top/a", "abc"), ("top/sub/b", "hello")], () => {
+    first = run_command("top --record top/../kept --unsurveyed kept")
+    expect first.exit_code == 2 and first.stderr.contains("can't write")
+    expect first.stdout == """
+      Totals
+        files           2
+        folders         1
+        links           0
+        others          0
+        bytes in files  8  8 B
+
+      Complete: 3 entries counted.
+
+      """
+
+    second = run_command("top --record kept")
+    expect second.exit_code == 0
+    expect second.stdout
+      == first.stdout.replace("Complete", "Resumed with 3 entries already counted.\n\nComplete")
+  })
+}
+
+test "a backslash in a name is escaped in the report" with scenarios {
+  with_files([(`top/a\b`, "abc"), ("top/c", "hello")], () => {
+    run = run_command(`top --timeout 500ms --retries 0 --stall 'entry=a\b'`)
+    expect run.exit_code == 1
+    expect run.stdout == """
+      Trouble spots
+        top
+          a\\x5cb  entry stalled; given up
+
+      Unsurveyed
+        top/a\\x5cb  this entry, and anything below it
+
+      Totals
+        files           1
+        folders         0
+        links           0
+        others          0
+        bytes in files  5  5 B
+
+      This was a rehearsal, with helpers told to stall.
+
+      Incomplete: 1 entry counted, 1 part unsurveyed.
+
+      """
+  })
+}
+
+const lost_working_folder = "no helper could find the working folder"
+
+test "without the working folder, a record is refused unless both paths are absolute"
+    with scenarios {
+  with_lost_paths(["."], hangs: each(false, true), () => {
+    (top, file) = each(("top", "kept"), ("/here/top", "kept"), ("top", "/here/kept"))
+    message = "survey: can't keep the survey in {file}: {lost_working_folder}\n"
+    expect_refused("{top} --record {file}", "kept", message)
+    expect run_command("/here/top --record /here/kept").exit_code == 0
+  })
+}
+
+test "a list that can't be placed without the working folder is refused after the report"
+    with scenarios {
+  (top, file, hangs) = each(
+    ("top", "/here/list", true),
+    ("top", "/here/list", false),
+    ("/here/top", "list", false),
+    ("top", "../here/list", false),
+  )
+
+  with_lost_paths(["."], hangs, () => {
+    run = run_command("{top} --unsurveyed {file}")
+    expect run.exit_code == 2 and run.stdout.ends_with("Complete: 1 entry counted.\n")
+    expect run.stderr == "survey: can't write what's unsurveyed to {file}: {lost_working_folder}\n"
+    expect read_file_bytes("list") is none
+  })
+}
+
+test "a relative list is refused before an absolute record if the working folder hangs"
+    with scenarios {
+  with_lost_paths(["."], hangs: true, () => {
+    message = "survey: can't write what's unsurveyed to list: {lost_working_folder}\n"
+    expect_refused(
+      "{each("top", "/here/top")} --record /here/kept --unsurveyed list",
+      "kept",
+      message,
+    )
+  })
+}
+
+test "a list in the tree is refused before a record that lacks the working folder" with scenarios {
+  with_lost_paths(["."], hangs: false, () => {
+    file_details.make_symlink("top/a", "to-a")
+    expect_refused("/here/top --record kept --unsurveyed /here/to-a", "top/a", "inside")
+  })
+}
