@@ -1,9 +1,9 @@
-// Keeps a survey in the file that --record names: whether it may, and when it's saved.
+// Keeps a survey in the file that --record names: whether it's this survey's, and when it's saved.
 import io
 import tasks
 import ./journal { Note }
+import ./placement { RecordPlace }
 import ./record { Record, Refusal }
-import ./spelling { absolute }
 import ./survey { Duty, Survey }
 
 // With the pool's longest wait, this leaves a save three of the five seconds that a kill may lose.
@@ -18,28 +18,18 @@ pub type Keeper {
   pub readonly has_failed: Bool = false,
 }
 
-// Brings a new survey to where the record left it. `file` and `top` are as the operator wrote them,
-// and `here` is the working folder.
-pub fn Keeper.open(
-  path: Path,
-  file: Str,
-  top: Str,
-  here: Text?,
-  is_rehearsal: Bool,
-  edit survey: Survey,
-) -> Keeper {
+// Brings a new survey to where the record left it.
+pub fn Keeper.open(place: RecordPlace, is_rehearsal: Bool, edit survey: Survey) -> Keeper {
   claim if (old survey).has_all_its_tries() { survey.has_all_its_tries() }
   claim if succeeds {
     survey.queues_nothing_counted() and every duty: Duty { not survey.is_loose(duty) }
   }
 
-  (some(_), some(folder)) = (absolute(file, here), absolute(top, here))
-    else fail Refusal.cannot_keep("no helper could find the working folder")
-
+  output = place.outside.output
   var was_rehearsal = false
   var record = tasks.uncanceled(
     forever,
-    () => load(path, folder, edit survey, edit was_rehearsal),
+    () => load(output.path, place.folder, edit survey, edit was_rehearsal),
   ) catch e {
     fail match e {
       Refusal(refusal) => refusal
@@ -51,7 +41,13 @@ pub fn Keeper.open(
   survey.resume(has_earlier_runs: not record.is_new)
   counted = survey.nodes.sum(node => node.folder.ledger.totals.entries())
   resumed_with = if record.is_new { none } else { some(counted) }
-  Keeper { file, record, saved_at: Clock.monotonic(), resumed_with, was_rehearsal }
+  Keeper {
+    file: output.file.text(),
+    record,
+    saved_at: Clock.monotonic(),
+    resumed_with,
+    was_rehearsal,
+  }
 }
 
 fn load(path: Path, folder: Text, edit survey: Survey, edit was_rehearsal: Bool) -> Record {

@@ -9,7 +9,7 @@ import ./helper
 import ./journal { Note }
 import ./keeper { Keeper }
 import ./notices { Backlog, Notices, say }
-import ./placement { Output }
+import ./placement { ListPlace, Output }
 import ./pool { Pool }
 import ./protocol { Errand }
 import ./record { Record }
@@ -43,11 +43,13 @@ Options is cli.Cli {
 
 fn Options.is_rehearsal(self) -> Bool { not @stall.is_empty() }
 
-fn Options.outputs(self) -> List<Output> {
-  var outputs = List<Output>()
-  if @record is some(file) { outputs.push(Output { role: :record, file }) }
-  if @unsurveyed is some(file) { outputs.push(Output { role: :list, file }) }
-  outputs
+// Each path is made from its own option, so that the compiler can match it to the limits.
+fn Options.record_output(self) -> Output? {
+  if @record is some(file) { Output { role: :record, file, path: file.path() } } else { none }
+}
+
+fn Options.list_output(self) -> Output? {
+  if @unsurveyed is some(file) { Output { role: :list, file, path: file.path() } } else { none }
 }
 
 table Outcome | exit_code: u8 {
@@ -86,34 +88,25 @@ fn start_survey(options: Options) -> Outcome {
   claim before Keeper.open { placement.check returned _ }
   claim before run_survey { placement.check returned _ }
 
-  here = placement.check(options.folder, options.outputs()) catch misplaced {
+  placed = placement.check(
+    options.folder,
+    options.record_output(),
+    options.list_output(),
+  ) catch misplaced {
     say(report.describe_misplaced(misplaced))
     return :refused
   }
 
   var survey = Survey.new(Policy { retries: options.retries, branch_after: options.branch_after })
   var keeper: Keeper? = none
-  if options.record is some(file) {
-    keeper = Keeper.open(
-      file.path(),
-      file.text(),
-      options.folder.text(),
-      here,
-      options.is_rehearsal(),
-      edit survey,
-    ) catch refusal {
-      say(report.describe_refusal(file.text(), refusal))
+  if placed.record is some(place) {
+    keeper = Keeper.open(place, options.is_rehearsal(), edit survey) catch refusal {
+      say(report.describe_refusal(place.outside.output.file.text(), refusal))
       return :refused
     }
   }
 
-  var list: ListFile? = none
-  if options.unsurveyed is some(file) {
-    list =
-      ListFile.new(file.path(), file.text(), options.folder.text(), here, options.record?.path())
-  }
-
-  run_survey(options, survey, keeper, list)
+  run_survey(options, survey, keeper, placed.list)
 }
 
 fn keep(edit keeper: Keeper?, take notes: List<Note>, is_last: Bool) {
@@ -123,14 +116,23 @@ fn keep(edit keeper: Keeper?, take notes: List<Note>, is_last: Bool) {
 }
 
 // Returns false if a list was asked for, and can't be written.
-fn write_list(list: ListFile?, findings: Findings) -> Bool {
-  file = list else return true
-  file.save(findings.gaps) catch e {
-    say(report.describe_unwritten(file.name, e.reason))
-    return false
-  }
+fn write_list(options: Options, list: ListPlace?, findings: Findings) -> Bool {
+  place = list else return true
+  match place {
+    :outside(outside) => {
+      file = ListFile.new(outside, options.record?.path())
+      file.save(findings.gaps) catch e {
+        say(report.describe_unwritten(file.name, e.reason))
+        return false
+      }
 
-  true
+      true
+    }
+    :refused(misplaced) => {
+      say(report.describe_misplaced(misplaced))
+      false
+    }
+  }
 }
 
 // Reports what it has found, even if it's stopped early.
@@ -138,7 +140,7 @@ fn run_survey(
   options: Options,
   take survey: Survey,
   take keeper: Keeper?,
-  list: ListFile?,
+  list: ListPlace?,
 ) -> Outcome {
   proved require every duty: Duty { not survey.is_loose(duty) }
 
@@ -156,7 +158,7 @@ fn run_survey(
 
   // The list goes with the report, and a survey can't seem to have gone well without it.
   claim before ListFile.save { io.write_stdout called }
-  claim after io.write_stdout returned _ { list is none or ListFile.save called }
+  claim after io.write_stdout returned _ { list is not some(:outside(_)) or ListFile.save called }
   claim if list is not none and succeeds and result != :broke_down { ListFile.save returned _ }
 
   top = options.folder.text()
@@ -185,11 +187,11 @@ fn run_survey(
   text = report.write(top, findings, keeper?.resumed_with, is_rehearsal)
   tasks.uncanceled(forever, () => io.write_stdout(text)) catch e {
     // A reader such as `head` has had all of the report that it wants.
-    if e.reason is :closed { _ = write_list(list, findings) }
+    if e.reason is :closed { _ = write_list(options, list, findings) }
     fail e
   }
 
-  if not write_list(list, findings) or keeper?.has_failed == true { return :broke_down }
+  if not write_list(options, list, findings) or keeper?.has_failed == true { return :broke_down }
   if findings.is_complete() { return :complete }
   if has_broken_down { :broke_down } else { :incomplete }
 }

@@ -64,9 +64,9 @@ pub fn describe_misplaced(misplaced: Misplaced) -> Text {
 }
 
 table describe_objection(objection: Objection) -> Str {
-  :inside               => "it's inside the surveyed folder"
-  :hangs                => "looking it up hangs"
-  :working_folder_hangs => "no helper could find the working folder"
+  :inside            => "it's inside the surveyed folder"
+  :hangs             => "looking it up hangs"
+  :no_working_folder => "no helper could find the working folder"
 }
 
 fn describe_ending(ending: exec.ExitStatus) -> Text {

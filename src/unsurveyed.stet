@@ -3,8 +3,8 @@ import io
 import system
 import tasks
 import ./findings { Gap }
+import ./placement { Outside }
 import ./report
-import ./spelling { is_inside }
 
 // Why the list isn't written.
 pub type Unwritten { pub readonly reason: Text }
@@ -14,12 +14,10 @@ pub type ListFile {
   path: Path,
   top: Text,
   record: Path?,
-  may_be_in_tree: Bool,
 }
 
-// This is for a file that `placement.check` has passed, and `here` is what that returned.
-pub fn ListFile.new(path: Path, name: Str, top: Str, here: Text?, record: Path?) -> ListFile {
-  ListFile { name, path, top, record, may_be_in_tree: is_inside(name, top, here) != false }
+pub fn ListFile.new(outside: Outside, record: Path?) -> ListFile {
+  ListFile { name: outside.output.file.text(), path: outside.output.path, top: outside.top, record }
 }
 
 // Replaces the file with the whole list, or not at all. It works after a signal too.
@@ -27,14 +25,8 @@ pub fn ListFile.save(self, gaps: [Gap]) {
   claim never uses files except [io.is_same_file, io.save_with]
   claim if succeeds { io.save_with returned _ }
 
-  // Neither the tree nor the record is written over.
-  claim before io.save_with {
-    not @may_be_in_tree and (@record is none or io.is_same_file returned false)
-  }
-
-  if @may_be_in_tree {
-    fail Unwritten { reason: "no helper could find the working folder" }
-  }
+  // The record isn't written over.
+  claim before io.save_with { @record is none or io.is_same_file returned false }
 
   tasks.uncanceled(forever, () => {
     if @record is some(record) and io.is_same_file(@path, record) {

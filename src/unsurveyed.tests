@@ -46,7 +46,7 @@ const long_name = "name".repeat(300)
 
 // Returns whether the save worked.
 fn replace_list() -> Bool {
-  file = ListFile { name: "list", path: "list", top: "top", record: none, may_be_in_tree: false }
+  file = ListFile { name: "list", path: "list", top: "top", record: none }
   file.save([Gap { path: [], missing: :untried([long_name, "z"]) }]) catch _ { return false }
   true
 }
