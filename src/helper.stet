@@ -1,15 +1,11 @@
-// The helper process. This is the only code that touches the tree, and any call here may hang.
+// What a helper process does with its jobs. They touch the tree, so any call here may hang.
 import file_details
 import io
 import system
 import tasks
 import unix
-import ./protocol { Answer, Errand, Job, Message, Progress, StallPoint }
-import ./spelling
+import ./protocol { Answer, Job, Message, Progress, StallPoint }
 import ./totals { ByteCount, Facts, Kind }
-
-// Linux follows no more than this in one path.
-const most_links = 40
 
 // Why a step failed, which is usually the system's reason for failing a call.
 type Refusal { reason: Text }
@@ -18,42 +14,6 @@ type Refusal { reason: Text }
 pub fn serve(top: Path) {
   send(:ready)
   io.each_stdin_line(line => perform(top, Job.parse(line), progress => send(:progress(progress))))
-}
-
-// Prints the absolute path that this one leads to.
-pub fn locate(errand: Errand, path: Str) {
-  // The way to a file may be cached even if the file hangs. Only the time that this takes matters.
-  if errand == :probe {
-    _ = io.stat(system.any_path(path)) catch _ { none }
-  }
-
-  var links_left = most_links
-  io.write_stdout(destination(path, edit links_left))
-}
-
-// Follows links as the system would to make a file there, even those that lead to nothing yet. A
-// name that can't be looked up is taken as it's spelled.
-fn destination(path: Str, edit links_left: Int) -> Text {
-  io.real_path(system.any_path(path)) catch e {
-    if path == "." or path.trim_end_chars("/").is_empty() { fail e }
-    (folder, name) = split_last(path)
-    target = (if links_left > 0 { link_target("{folder}/{name}") } else { none })
-      else return spelling.joined(destination(folder, edit links_left), name)
-    links_left -= 1
-    destination(if target.starts_with("/") { target } else { "{folder}/{target}" }, edit links_left)
-  }
-}
-
-fn split_last(path: Str) -> (Text, Text) {
-  match path.trim_end_chars("/").cut_last('/') {
-    ("", some(name)) => ("/", name)
-    (folder, some(name)) => (folder, name)
-    (name, none) => (".", name)
-  }
-}
-
-fn link_target(path: Str) -> Text? {
-  system.decode_file_name(file_details.link_target(system.any_path(path))) catch _ { none }
 }
 
 // Nothing is buffered, or a stall would be blamed on an earlier step.

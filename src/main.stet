@@ -3,15 +3,16 @@ import exec
 import io
 import sockets
 import tasks
+import ./errand { Errand }
 import ./findings { Findings }
 import ./folder { BranchLimit, Policy }
 import ./helper
 import ./journal { Note }
 import ./keeper { Keeper }
+import ./lookup
 import ./notices { Backlog, Notices, say }
 import ./placement { ListPlace, Output }
 import ./pool { Pool }
-import ./protocol { Errand }
 import ./record { Record }
 import ./rehearsal { Rehearsal, Rule }
 import ./report
@@ -77,7 +78,7 @@ fn survey_to_the_end(options: Options) -> Outcome {
 }
 
 fn start_survey(options: Options) -> Outcome {
-  claim never uses files except [Keeper.open, pool.look_up, run_survey]
+  claim never uses files except [Keeper.open, lookup.look_up, run_survey]
   claim if options.record is none { Keeper.open never called }
   claim before run_survey(_, _, _, file) { (file is none) == (options.unsurveyed is none) }
 
@@ -196,19 +197,15 @@ fn run_survey(
   if has_broken_down { :broke_down } else { :incomplete }
 }
 
-// The limits name a variable and not the operand, which is the path to locate, or else FOLDER for
-// `ps` to show. When the runtime follows a link it looks up every place that they name, which could
-// hang the surveyor.
 fn run_helper(operand: Str) -> u8 {
-  folder = Env.get("SURVEY_FOLDER")
-    else return io.report(Outcome.broke_down.exit_code, "survey: only a survey starts helpers")
-  errand = Errand.from_name(Env.get("SURVEY_ERRAND") else "jobs")
-  (if errand is some(asked) {
-    helper.locate(asked, operand)
-  } else {
-    helper.serve("{folder}")
-  }) catch e {
-    return io.report(Outcome.broke_down.exit_code, "{e}")
+  exit_code = Outcome.broke_down.exit_code
+  match (Errand.given(), Env.get("SURVEY_FOLDER")) {
+    (some(:jobs), some(folder)) => helper.serve("{folder}")
+    (some(:locate), _) => lookup.answer_locate(operand)
+    (some(:probe), _) => lookup.answer_probe(operand)
+    else => return io.report(exit_code, "survey: only a survey starts helpers")
+  } catch e {
+    return io.report(exit_code, "{e}")
   }
 
   0

@@ -193,13 +193,11 @@ test "if no helper starts, the survey says so, and blames nothing on the tree" w
   })
 }
 
-fn is_on_errand() -> Bool {
-  Env.get("SURVEY_ERRAND") is some(errand) and errand != "jobs"
-}
+fn is_looking_up() -> Bool { Errand.given() is some(:locate | :probe) }
 
 // Lists two entries, answers for one, and then writes this line.
 fn go_astray(line: Str) -> u8 {
-  if is_on_errand() { return main() }
+  if is_looking_up() { return main() }
 
   a_file = Progress.examined(:facts(Facts { kind: :file }))
   jobs: List<List<Progress>> = [[:opened, :found(["a", "b"]), :listed, :closed], [:opened, a_file]]
@@ -229,6 +227,14 @@ test "options that are out of range are rejected" with scenarios {
     for option in ["--helpers 0", "--timeout 0s", "--retries=-1"] {
       expect run_command("top {option}").exit_code == 2
     }
+  })
+}
+
+test "a helper that no survey started does nothing" with scenarios {
+  with_tree(() => {
+    run = run_command("--as-helper top")
+    expect run.exit_code == 2 and run.stdout == ""
+    expect run.stderr == "survey: only a survey starts helpers\n"
   })
 }
 
@@ -845,7 +851,7 @@ fn with_lost_paths(paths: [Text], hangs: Bool, scene: fn()) {
     autostart: false,
     files: files,
     other_programs: _ => {
-      is_lost = is_on_errand() and Env.args().any(word => paths.has("{word}"))
+      is_lost = is_looking_up() and Env.args().any(word => paths.has("{word}"))
       if is_lost { fail_to_start(hangs) } else { main() }
     },
     scene,

@@ -1,7 +1,7 @@
 // Decides whether the record and the list may be written, before either is touched. They mustn't
 // be in the tree. Any path may lead there, so helpers do the looking.
 import cli
-import ./pool { Lookup }
+import ./lookup { Lookup }
 import ./spelling { absolute, is_inside, is_within }
 
 pub type Role = record | list
@@ -43,7 +43,7 @@ pub fn check(top: cli.File, record: Output?, list: Output?) -> Placement {
   if outputs.is_empty() { return Placement { record: none, list: none } }
 
   is_needed = is_relative(top) or outputs.any(output => is_relative(output.file))
-  working_folder: Lookup = if is_needed { pool.look_up(:locate, ".") } else { :unknown }
+  working_folder: Lookup = if is_needed { lookup.locate(".") } else { :unknown }
   here = working_folder.path()
 
   // This comes first, since it takes no look at a tree that may hang.
@@ -81,12 +81,12 @@ fn check_spellings(top: cli.File, outputs: [Output], here: Text?) {
 fn check_links(top: cli.File, outputs: [Output], here: Text?) {
   // A FILE that hangs is refused without also waiting for FOLDER.
   files = outputs.map(output => {
-    lookup = pool.look_up(:probe, output.file.setting())
-    if lookup == :hangs { output.refuse(:hangs) }
-    lookup.path() else absolute(output.file.text(), here)
+    probed = lookup.probe(output.file.setting())
+    if probed == :hangs { output.refuse(:hangs) }
+    probed.path() else absolute(output.file.text(), here)
   })
 
-  folder = pool.look_up(:locate, top.setting()).path() else absolute(top.text(), here)
+  folder = lookup.locate(top.setting()).path() else absolute(top.text(), here)
   for at, file in files {
     if file is some(path) and folder is some(tree) and is_within(path, tree) {
       outputs[at].refuse(:inside)

@@ -4,22 +4,15 @@ import exec
 import streams { LineReader }
 import system
 import tasks
+import ./errand { Errand, disposal, helper_command }
 import ./journal { Note }
-import ./protocol { Errand, Job, Message }
+import ./protocol { Job, Message }
 import ./rehearsal { Rehearsal }
 import ./survey { Assignment, Duty, OutOfTurn, Step, Survey, nothing_left_is_exhausted }
 import ./tries { Cause }
 
 // A helper that's slow to start says nothing about the tree, so it isn't held to a short timeout.
 const least_time_to_start = 30s
-
-const time_to_look_up = 10s
-
-// A survey that's told to stop has ten seconds in all.
-const time_to_look_up_after_signal = 2s
-
-// A process that's stuck in the kernel may outlast SIGKILL, so it isn't waited for.
-const disposal = exec.StopOptions { signal: :kill, grace: 0s, after_kill: 1s }
 
 // What has been found has to be saved soon, even if every helper is stalled under a long timeout.
 const longest_wait = 1s
@@ -134,11 +127,11 @@ fn Pool.start_helper(edit self, top: system.Setting) {
     error: :pipe,
     group: :new_group,
     argv0: "survey",
-    settings: helper_settings("jobs", top),
+    settings: Errand.jobs.variables(top),
     input_permit: exec.any_input(),
   }
 
-  started = exec.start("/proc/self/exe --as-helper -- {exec.any_argument(top)}", options)
+  started = exec.start(helper_command(top), options)
   _ = @processes.add(@next_key, started, stop: disposal)
   @helpers[@next_key] = Helper {
     state: :starting,
@@ -147,42 +140,6 @@ fn Pool.start_helper(edit self, top: system.Setting) {
   }
 
   @next_key += 1
-}
-
-fn helper_settings(errand: system.Setting, folder: system.Setting) -> List<exec.EnvVar> {
-  [
-    exec.EnvVar { name: "SURVEY_ERRAND", value: errand },
-    exec.EnvVar { name: "SURVEY_FOLDER", value: folder },
-  ]
-}
-
-// Where a path leads, once its links have been followed.
-pub type Lookup = found(Text) | hangs | unknown
-
-pub fn Lookup.path(self) -> Text? {
-  if self is :found(path) { path } else { none }
-}
-
-// Any path may lead into the tree, and the working folder may be there, so this is left to a
-// helper.
-pub fn look_up(errand: Errand, path: system.Setting) -> Lookup {
-  lookup = run_errand(errand, path, time_to_look_up)
-  if not tasks.is_canceled() { return lookup }
-
-  // The record and the list are still written after a signal, so the answer is still needed.
-  tasks.uncanceled(forever, () => run_errand(errand, path, time_to_look_up_after_signal))
-}
-
-fn run_errand(errand: Errand, path: system.Setting, timeout: Duration) -> Lookup {
-  // Its links may lead anywhere, so that's where this helper may read.
-  settings = helper_settings(if errand == :probe { "probe" } else { "locate" }, "/")
-  options = exec.Start { error: :discard, argv0: "survey", settings }
-  command: exec.Command = "/proc/self/exe --as-helper -- {exec.any_argument(path)}"
-  run = exec.run(command, options, timeout, stop: disposal) catch e {
-    return if e.reason == :timed_out { :hangs } else { :unknown }
-  }
-
-  if run.output_if_ok()?.utf8() is some(found) { :found(found) } else { :unknown }
 }
 
 fn Pool.hand_out_jobs(edit self, edit survey: Survey) {

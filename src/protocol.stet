@@ -2,10 +2,6 @@
 import json { Json }
 import ./totals { Facts }
 
-// What a helper may be started for in place of jobs. For both it prints where a path leads, and to
-// probe it also asks about what's there.
-pub type Errand = locate | probe
-
 pub type Names = List<Text> where it.size > 0
 
 // Listing is apart from examining, so that the surveyor knows an entry's siblings by the time that
