@@ -1,5 +1,5 @@
 // What a survey found, read off its state. It may have been stopped early.
-import ./folder { Folder, Policy }
+import ./folder { EntryTrouble, Folder, Policy }
 import ./survey { Action, FolderId, Survey }
 import ./totals { Totals }
 import ./tries { Cause, Tries }
@@ -21,7 +21,9 @@ pub type Missing =
   | untried(List<Text>)  // The folder listed these entries, and they were never asked about.
 
 spec fn is_fully_surveyed(folder: Folder) -> Bool {
-  folder.ledger.is_fully_listed and folder.ledger.waiting.is_empty() and folder.refusals.is_empty()
+  folder.ledger.is_fully_listed
+    and folder.ledger.waiting.is_empty()
+    and every _, trouble in folder.troubles { trouble.error is none }
 }
 
 pub fn Findings.of(survey: Survey) -> Findings {
@@ -77,7 +79,7 @@ pub fn Findings.is_complete(self) -> Bool { @gaps.is_empty() }
 spec fn is_lacking(folder: Folder, gap: Gap) -> Bool {
   match gap.missing {
     :entry => gap.path.size == 1
-      and (folder.refusals.has(gap.path[0]) or folder.ledger.waiting.has(gap.path[0]))
+      and (folder.gave_error(gap.path[0]) or folder.ledger.waiting.has(gap.path[0]))
     :listing => gap.path.is_empty() and not folder.ledger.is_fully_listed
     :untried(names) => gap.path.is_empty()
       and every name in names { folder.ledger.waiting.has(name) }
@@ -91,7 +93,10 @@ fn gaps_in(folder: Folder) -> List<Gap> {
 
   // Each thing that the folder lacks has a gap of its own kind.
   claim folder.ledger.is_fully_listed or result.has(Gap { path: [], missing: :listing })
-  claim every name, _ in folder.refusals { result.has(Gap { path: [name], missing: :entry }) }
+  claim every name, trouble in folder.troubles {
+    if trouble.error is not none { result.has(Gap { path: [name], missing: :entry }) }
+  }
+
   claim every name in folder.ledger.waiting {
     if folder.has_tried(name) { result.has(Gap { path: [name], missing: :entry }) }
   }
@@ -112,9 +117,14 @@ fn gaps_in(folder: Folder) -> List<Gap> {
 
   var gaps = List<Gap>()
   if not folder.ledger.is_fully_listed { gaps.push(Gap { path: [], missing: :listing }) }
-  for name, _ in folder.refusals { gaps.push(Gap { path: [name], missing: :entry }) }
-  for name in folder.ledger.waiting {
-    if folder.has_tried(name) { gaps.push(Gap { path: [name], missing: :entry }) }
+  for name, trouble in folder.troubles {
+    invariant every done in folder.ledger.waiting {
+      if folder.troubles.has(done) and not _rest.has(done) {
+        gaps.has(Gap { path: [done], missing: :entry })
+      }
+    }
+
+    if not is_counted(folder, name, trouble) { gaps.push(Gap { path: [name], missing: :entry }) }
   }
 
   var untried = folder.ledger.waiting.keys()
@@ -130,7 +140,7 @@ spec fn has_had_its_retries(folder: Folder, policy: Policy, spot: Spot) -> Bool 
     :step(:list, _) => folder.listing.left(policy.retries) <= 0
     :step(:close, _) => folder.closing.left(policy.retries) <= 0
     :step(:examine, _) => spot.path.size == 1
-      and (folder.refusals.has(spot.path[0])
+      and (folder.gave_error(spot.path[0])
         or folder.tries_left_for(spot.path[0], policy.retries) <= 0)
     :slow_branch(_, _) => folder.has_tried_its_entries(policy)
   }
@@ -178,23 +188,19 @@ fn spots_in(folder: Folder, policy: Policy) -> List<Spot> {
   }
 
   if slow_branch(folder, policy) is some(spot) { spots.push(spot) }
-  for name, tries in folder.suspects {
-    if folder.refusals.has(name) { continue }
-    fate = fate_of(not folder.ledger.waiting.has(name), tries.are_used_up(retries))
-    spots.push(entry_spot(folder, name, fate))
-  }
-
-  for name, _ in folder.earlier_errors {
-    if folder.refusals.has(name) or folder.suspects.has(name) { continue }
-    spots.push(entry_spot(folder, name, fate_of(not folder.ledger.waiting.has(name), false)))
-  }
-
-  for name, _ in folder.refusals { spots.push(entry_spot(folder, name, :given_up)) }
+  for name, trouble in folder.troubles { spots.push(entry_spot(folder, name, trouble, retries)) }
   spots
 }
 
-fn entry_spot(folder: Folder, name: Text, fate: Fate) -> Spot {
-  Spot { path: [name], trouble: :step(:examine, folder.causes_for(name)), fate }
+fn entry_spot(folder: Folder, name: Text, trouble: EntryTrouble, retries: Size) -> Spot {
+  is_given_up = trouble.error is not none or trouble.tries.are_used_up(retries)
+  fate = fate_of(is_counted(folder, name, trouble), is_given_up)
+  Spot { path: [name], trouble: :step(:examine, trouble.causes()), fate }
+}
+
+// Whether an entry that gave trouble has been counted since.
+fn is_counted(folder: Folder, name: Text, trouble: EntryTrouble) -> Bool {
+  trouble.error is none and not folder.ledger.waiting.has(name)
 }
 
 // A folder is a slow branch, and not just the home of some bad entries, if it's being held back, or
@@ -205,18 +211,17 @@ fn slow_branch(folder: Folder, policy: Policy) -> Spot? {
   }
 
   waiting = folder.ledger.waiting
-  stalled = folder.suspects.count((_, tries) => tries.causes_in_all_runs().has(:stalled))
-  tried = folder.ledger.totals.entries()
-    + folder.refusals.size
-    + waiting.count(name => folder.has_tried(name))
+  stalled = folder.troubles.count((_, trouble) => trouble.tries.has_ever_stalled())
+  errors = folder.troubles.count((_, trouble) => trouble.error is not none)
+  tried = folder.ledger.totals.entries() + errors + waiting.count(name => folder.has_tried(name))
   is_held_back = waiting.any(name => folder.holds_back(name, policy.branch_after))
   if not (is_held_back or (stalled >= 2 and 2 * stalled > tried)) { return none }
 
   // An entry that gave an error in this run is no longer waiting, and has been given up.
-  is_all_counted = waiting.is_empty() and folder.refusals.is_empty()
+  is_all_counted = waiting.is_empty() and errors == 0
   is_given_up = waiting.all(name => {
     folder.holds_back(name, policy.branch_after)
-      or (folder.suspects.get(name) is some(tries) and tries.are_used_up(policy.retries))
+      or (folder.troubles.get(name) is some(trouble) and trouble.tries.are_used_up(policy.retries))
   })
 
   Spot {

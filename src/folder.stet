@@ -16,6 +16,19 @@ pub type BranchLimit = Int where it >= 2
 
 pub data Policy { retries: Size, branch_after: BranchLimit }
 
+// All that has gone wrong with one entry, in any run, even if it answered later.
+pub data EntryTrouble {
+  tries: Tries = Tries.new(),
+  error: Text? = none,  // what the system answered in this run, after which it isn't asked again
+}
+
+// Oldest first.
+pub fn EntryTrouble.causes(self) -> List<Cause> {
+  var causes = @tries.causes_in_all_runs()
+  if @error is some(reason) { causes.push(:refused(reason)) }
+  causes
+}
+
 pub type Folder {
   pub readonly ledger: Ledger = Ledger.new(),
   pub readonly opening: Tries = Tries.new(),
@@ -23,12 +36,10 @@ pub type Folder {
   pub readonly closing: Tries = Tries.new(),
   // An earlier run left it failing to close, and a later one has got past it.
   pub readonly has_closing_recovered: Bool = false,
-  // The entries on which a helper was lost, in any run, even if they answered later.
-  pub readonly suspects: Map<Text, Tries> = Map(),
-  // The entries that the system answered with an error in this run, and that error.
-  pub readonly refusals: Map<Text, Text> = Map(),
-  // The errors that entries gave in earlier runs. A suspect's later ones are kept with its tries.
-  pub readonly earlier_errors: Map<Text, List<Cause>> = Map(),
+  pub readonly troubles: Map<Text, EntryTrouble> = Map(),
+  // The entries on which a helper was lost, in any run, in the order of their first such loss. Each
+  // is retried alone, and is never held back.
+  pub readonly suspects: Set<Text> = Set(),
   // How many entries have been tried for the first time since the folder's last answer, and
   // stalled. Jobs from before that answer don't count, or bad entries that are scattered among
   // good ones would look like a run whenever their helpers timed out together.
@@ -37,7 +48,13 @@ pub type Folder {
   first_job_after_answer: Int = 0,
 }
   claim @stall_run <= @suspects.size
-  claim every name, _ in @suspects { @ledger.has_seen(name) }
+  claim every name in @suspects { @troubles.has(name) and @ledger.has_seen(name) }
+
+  // Only a suspect has used any tries, and an entry that gave an error is done with for this run.
+  claim every name, trouble in @troubles {
+    (@suspects.has(name) or trouble.tries.causes.is_empty())
+      and (trouble.error is none or (@ledger.has_seen(name) and not @ledger.waiting.has(name)))
+  }
 
   // The run is made of different entries, which have all stalled and never answered.
   claim @stall_run == @names_in_run.size
@@ -55,7 +72,7 @@ pub type Folder {
   }
 
 pub spec fn Folder.tries_left_for(self, name: Text, retries: Int) -> Int {
-  if @suspects.get(name) is some(tries) { tries.left(retries) } else { 1 + retries }
+  if @troubles.get(name) is some(trouble) { trouble.tries.left(retries) } else { 1 + retries }
 }
 
 // Enough entries have stalled in a row, and have had all their retries, to give up the rest.
@@ -82,7 +99,7 @@ pub spec fn Folder.has_all_its_tries(self) -> Bool {
     and @listing.causes.is_empty()
     and @closing.causes.is_empty()
     and @stall_run == 0
-    and every _, tries in @suspects { tries.causes.is_empty() }
+    and every _, trouble in @troubles { trouble.tries.causes.is_empty() }
 }
 
 // The most tries that the listing can still get, whatever it finds.
@@ -158,7 +175,7 @@ pub fn Folder.waiting_suspects(self) -> List<Names> {
   }
 
   var pieces = List<Names>()
-  for name, _ in @suspects {
+  for name in @suspects {
     invariant every other in @ledger.waiting {
       if @suspects.has(other) and not _rest.has(other) {
         any piece in pieces { piece == [other] }
@@ -196,9 +213,9 @@ pub fn Folder.listed(edit self) { @ledger.end_listing() }
 
 // Returns whether this is the first answer for that name.
 pub fn Folder.examined(edit self, name: Text, answer: Answer, next_job: Int) -> Bool {
-  // An entry that stops waiting is either counted or on record as refused.
+  // An entry that stops waiting is either counted or has its error kept.
   claim if result {
-    @refusals.has(name) or @ledger.totals.entries() == (old @ledger).totals.entries() + 1
+    @gave_error(name) or @ledger.totals.entries() == (old @ledger).totals.entries() + 1
   }
 
   // An error is never counted as an entry.
@@ -214,7 +231,10 @@ pub fn Folder.examined(edit self, name: Text, answer: Answer, next_job: Int) -> 
     :facts(facts) => @ledger.answer(name, facts)
     :refused(reason) => {
       is_first = @ledger.answer(name, none)
-      if is_first { @refusals[name] = reason }
+      if is_first {
+        @troubles.get_or_insert(name, EntryTrouble {}).error = reason
+      }
+
       is_first
     }
   }
@@ -257,7 +277,7 @@ pub fn Folder.failed_to_list(edit self, setback: Setback, retries: Size) -> Bool
 }
 
 spec fn Folder.failures_of(self, name: Text) -> Int {
-  if @suspects.get(name) is some(tries) { tries.causes.size } else { 0 }
+  if @troubles.get(name) is some(trouble) { trouble.tries.causes.size } else { 0 }
 }
 
 // A helper was lost on `suspect` before it reached `siblings`. Returns the pieces to examine next.
@@ -282,21 +302,28 @@ pub fn Folder.failed_to_examine(
   // The suspect is charged with one failure, and nobody else with any.
   claim @failures_of(suspect) == (old self).failures_of(suspect) + 1
   claim every other: Text {
-    other == suspect or @suspects.get(other) == (old @suspects).get(other)
+    other == suspect
+      or (@troubles.get(other) == (old @troubles).get(other)
+        and @suspects.has(other) == (old @suspects).has(other))
   }
 
   // A failed try costs the suspect one of its tries, so it isn't retried forever.
   claim @tries_left_for(suspect, retries)
     == (old self).tries_left_for(suspect, retries)
-      - if ((old @suspects).get(suspect) else Tries.new()).is_new_try(setback.job) { 1 } else { 0 }
+      - if ((old @troubles).get(suspect) else EntryTrouble {}).tries.is_new_try(setback.job) {
+        1
+      } else {
+        0
+      }
 
   // The pieces get smaller.
   claim every piece in result { piece.size == 1 or 2 * piece.size <= siblings.size + 1 }
 
   // The suspect is retried until it has had its retries, and then no more.
-  claim @suspects.get(suspect) is some(tries)
-    and if tries.are_used_up(retries) {
-      tries.causes.size >= 1 + retries
+  claim @suspects.has(suspect)
+    and @troubles.get(suspect) is some(trouble)
+    and if trouble.tries.are_used_up(retries) {
+      trouble.tries.causes.size >= 1 + retries
         and (siblings.has(suspect) or every piece in result { not piece.has(suspect) })
     } else {
       any piece in result { piece == [suspect] }
@@ -312,7 +339,8 @@ pub fn Folder.failed_to_examine(
     @names_in_run = proof_only(@names_in_run + [suspect])
   }
 
-  edit tries = @suspects.get_or_insert(suspect, Tries.new())
+  @suspects.add(suspect)
+  edit tries = @troubles.get_or_insert(suspect, EntryTrouble {}).tries
   tries.record(setback)
   if not tries.are_used_up(retries) { pieces.push([suspect]) }
   pieces
@@ -341,10 +369,9 @@ pub fn Folder.recall(edit self, incident: Incident) -> Bool {
     :failed_to_open(cause) => @opening.recall(cause)
     :failed_to_list(cause) => @listing.recall(cause)
     :failed_to_examine(name, _) if not @ledger.waiting.has(name) => return false
-    :failed_to_examine(name, cause) => if cause is :refused(_) and not @suspects.has(name) {
-      @earlier_errors.get_or_insert(name, []).push(cause)
-    } else {
-      @suspects.get_or_insert(name, Tries.new()).recall(cause)
+    :failed_to_examine(name, cause) => {
+      @troubles.get_or_insert(name, EntryTrouble {}).tries.recall(cause)
+      if cause is not :refused(_) { @suspects.add(name) }
     }
     :failed_to_pass(cause) => @closing.recall(cause)
     :failed_to_finish(cause) => @closing.recall(cause, held_up_work: false)
@@ -361,15 +388,12 @@ pub fn Folder.recall(edit self, incident: Incident) -> Bool {
 // Whether an entry that's waiting has been asked about, in any run.
 pub fn Folder.has_tried(self, name: Text) -> Bool {
   // The claims about gaps rely on this.
-  claim result == (@suspects.has(name) or @earlier_errors.has(name))
+  claim result == @troubles.has(name)
 
-  @suspects.has(name) or @earlier_errors.has(name)
+  @troubles.has(name)
 }
 
-// All that has gone wrong with an entry, oldest first.
-pub fn Folder.causes_for(self, name: Text) -> List<Cause> {
-  var causes: List<Cause> = @earlier_errors.get(name) else []
-  if @suspects.get(name) is some(tries) { causes += tries.causes_in_all_runs() }
-  if @refusals.get(name) is some(reason) { causes.push(:refused(reason)) }
-  causes
+// Whether the system answered with an error when this run asked about the entry.
+pub spec fn Folder.gave_error(self, name: Text) -> Bool {
+  @troubles.get(name) is some(trouble) and trouble.error is not none
 }

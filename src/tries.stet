@@ -67,6 +67,10 @@ pub fn Tries.has_ever_failed(self) -> Bool {
   not (@earlier_causes.is_empty() and @causes.is_empty())
 }
 
+pub fn Tries.has_ever_stalled(self) -> Bool {
+  @earlier_causes.has(:stalled) or @causes.has(:stalled)
+}
+
 pub fn Tries.is_failing(self) -> Bool { @was_left_failing or @failed_in_a_row > 0 }
 
 // A folder is opened for every job below it, so occasional stalls mustn't add up over a survey.
