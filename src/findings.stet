@@ -171,25 +171,37 @@ fn spots_in(folder: Folder, policy: Policy) -> List<Spot> {
   }
 
   retries = policy.retries
+  Folder { opening, listing, closing, .. } = folder
   var spots = List<Spot>()
-  if folder.opening.has_ever_failed() {
-    spots.push(spot_of([], :open, folder.opening, not folder.opening.is_failing(), retries))
+  if opening.has_ever_failed() {
+    fate = fate_of(not opening.is_failing(), opening.are_used_up(retries))
+    spots.push(folder_spot(:open, opening, fate))
   }
 
-  if folder.listing.has_ever_failed() {
-    spots.push(spot_of([], :list, folder.listing, folder.ledger.is_fully_listed, retries))
+  if listing.has_ever_failed() {
+    fate = fate_of(folder.ledger.is_fully_listed, listing.are_used_up(retries))
+    spots.push(folder_spot(:list, listing, fate))
   }
 
-  if folder.closing.has_ever_failed() {
-    // A close that holds up no work isn't retried, so it can't be said to have recovered.
-    spot = spot_of([], :close, folder.closing, has_recovered: false, retries: retries)
-    fate: Fate = if folder.has_closing_recovered { :recovered } else { :harmless }
-    spots.push(if folder.closing.is_failing() { spot } else { Spot { ..spot, fate } })
+  if closing.has_ever_failed() {
+    spots.push(folder_spot(:close, closing, fate_of_closing(closing, retries)))
   }
 
   if slow_branch(folder, policy) is some(spot) { spots.push(spot) }
   for name, trouble in folder.troubles { spots.push(entry_spot(folder, name, trouble, retries)) }
   spots
+}
+
+fn folder_spot(action: Action, tries: Tries, fate: Fate) -> Spot {
+  Spot { path: [], trouble: :step(action, tries.causes_in_all_runs()), fate }
+}
+
+// Closing finds nothing, so it only has something to recover if an earlier run ended with work held
+// up behind it.
+fn fate_of_closing(closing: Tries, retries: Size) -> Fate {
+  if closing.are_used_up(retries) { return :given_up }
+  if closing.is_failing() { return :unresolved }
+  if closing.has_recovered_from_earlier_run() { :recovered } else { :harmless }
 }
 
 fn entry_spot(folder: Folder, name: Text, trouble: EntryTrouble, retries: Size) -> Spot {
@@ -235,15 +247,4 @@ table fate_of(has_recovered: Bool, is_given_up: Bool) -> Fate {
   true  | _     => :recovered
   false | true  => :given_up
   false | false => :unresolved
-}
-
-fn spot_of(
-  path: List<Text>,
-  action: Action,
-  tries: Tries,
-  has_recovered: Bool,
-  retries: Size,
-) -> Spot {
-  fate = fate_of(has_recovered, tries.are_used_up(retries))
-  Spot { path, trouble: :step(action, tries.causes_in_all_runs()), fate }
 }

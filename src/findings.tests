@@ -342,6 +342,15 @@ test "earlier trouble is unresolved until it answers, and then recovered" {
   expect spots_in(folder, no_retries).map(spot => spot.fate) == List.filled(5, Fate.recovered)
 }
 
+test "a close has only recovered if the run that it failed in didn't get past it" {
+  var folder = Folder.new()
+  has_recovered = each(false, true)
+  expect folder.recall(:failed_to_pass(:stalled)) and folder.recall(:passed(has_recovered))
+  folder.failed_to_finish(:stalled)
+  folder.passed()
+  expect spots_in(folder, no_retries)[0].fate == if has_recovered { :recovered } else { :harmless }
+}
+
 // One run of a kept survey. If it's killed, only its first moves have been saved.
 data Run { flakiness: Few, retries: Few, slack: Few, more_helpers: Few, saved_moves: u8? }
 

@@ -34,8 +34,6 @@ pub type Folder {
   pub readonly opening: Tries = Tries.new(),
   pub readonly listing: Tries = Tries.new(),
   pub readonly closing: Tries = Tries.new(),
-  // An earlier run left it failing to close, and a later one has got past it.
-  pub readonly has_closing_recovered: Bool = false,
   pub readonly troubles: Map<Text, EntryTrouble> = Map(),
   // The entries on which a helper was lost, in any run, in the order of their first such loss. Each
   // is retried alone, and is never held back.
@@ -113,10 +111,7 @@ pub fn Folder.new() -> Folder { Folder {} }
 pub fn Folder.opened(edit self) { @opening.renew() }
 
 // A helper has closed the folder on its way to one below.
-pub fn Folder.passed(edit self) {
-  if @closing.was_left_failing { @has_closing_recovered = true }
-  @closing.renew()
-}
+pub fn Folder.passed(edit self) { @closing.renew() }
 
 // Takes a batch of names from a listing, and returns the new ones in pieces to examine.
 pub fn Folder.found(edit self, names: [Text]) -> List<Names> {
@@ -376,10 +371,7 @@ pub fn Folder.recall(edit self, incident: Incident) -> Bool {
     :failed_to_pass(cause) => @closing.recall(cause)
     :failed_to_finish(cause) => @closing.recall(cause, held_up_work: false)
     :opened => @opening.renew()
-    :passed(has_recovered) => {
-      @closing.renew()
-      @has_closing_recovered = has_recovered
-    }
+    :passed(has_recovered) => @closing.recall_success(has_recovered)
   }
 
   true

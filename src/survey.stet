@@ -259,8 +259,9 @@ pub fn Survey.record(edit self, edit assignment: Assignment, progress: Progress)
     (:close, :closed) => {
       if assignment.stage == :finishing { return true }
       @nodes[place].folder.passed()
+      has_recovered = @nodes[place].folder.closing.has_recovered_from_earlier_run()
       if @nodes[place].folder.closing.has_ever_failed() {
-        @note(place, :trouble(:passed(@nodes[place].folder.has_closing_recovered)))
+        @note(place, :trouble(:passed(has_recovered)))
       }
 
       @release_held(place)

@@ -7,6 +7,9 @@ pub type Cause = stalled | helper_died | refused(Text)
 // first to be handed out after that was noticed.
 pub data Setback { cause: Cause, job: Int, next_job: Int } where job < next_job
 
+// Whether an earlier run left the step failing, and if so, whether a later one has got past it.
+pub type Carryover = nothing | still_failing | recovered
+
 pub type Tries {
   pub readonly causes: List<Cause> = [],  // in this run
   // The first failed try and the retries that followed it, since the step last got anywhere.
@@ -14,8 +17,7 @@ pub type Tries {
   first_retry_job: Int = 0,
   // The failures of earlier runs are only for the map, and cost no tries.
   earlier_causes: List<Cause> = [],
-  // An earlier run left the step failing, and it has got nowhere since.
-  pub readonly was_left_failing: Bool = false,
+  pub readonly carryover: Carryover = :nothing,
 }
   claim @failed_in_a_row <= @causes.size
 
@@ -58,8 +60,17 @@ pub fn Tries.note(edit self, cause: Cause) {
 // Takes in a failure from an earlier run.
 pub fn Tries.recall(edit self, cause: Cause, held_up_work: Bool = true) {
   @earlier_causes.push(cause)
-  if held_up_work { @was_left_failing = true }
+  if held_up_work { @carryover = :still_failing }
 }
+
+// Takes in a success from an earlier run. `has_recovered` is false if it only followed failures of
+// that same run.
+pub fn Tries.recall_success(edit self, has_recovered: Bool) {
+  @renew()
+  @carryover = if has_recovered { :recovered } else { :nothing }
+}
+
+pub fn Tries.has_recovered_from_earlier_run(self) -> Bool { @carryover == :recovered }
 
 pub fn Tries.causes_in_all_runs(self) -> List<Cause> { @earlier_causes + @causes }
 
@@ -71,14 +82,15 @@ pub fn Tries.has_ever_stalled(self) -> Bool {
   @earlier_causes.has(:stalled) or @causes.has(:stalled)
 }
 
-pub fn Tries.is_failing(self) -> Bool { @was_left_failing or @failed_in_a_row > 0 }
+pub fn Tries.is_failing(self) -> Bool { @carryover == :still_failing or @failed_in_a_row > 0 }
 
 // A folder is opened for every job below it, so occasional stalls mustn't add up over a survey.
 pub fn Tries.renew(edit self) {
-  claim self == Tries { ..old self, failed_in_a_row: 0, was_left_failing: false }
+  claim self == Tries { ..old self, failed_in_a_row: 0, carryover: @carryover }
+  claim @carryover == if old @carryover == :nothing { Carryover.nothing } else { :recovered }
 
   @failed_in_a_row = 0
-  @was_left_failing = false
+  if @carryover == :still_failing { @carryover = :recovered }
 }
 
 pub fn Tries.are_used_up(self, retries: Size) -> Bool {
