@@ -43,7 +43,7 @@ fn Tree.watch_run(
     match move.outcome {
       :lost(cause) => expect survey.abandon(helper.assignment, cause) == move.step
       :report(progress) =>
-        expect survey.record(edit helper.assignment, progress) == helper.moves_left.is_empty()
+        expect survey.take_report(edit helper.assignment, progress) == helper.moves_left.is_empty()
     }
 
     if not helper.moves_left.is_empty() { helpers.push(helper) }
@@ -73,8 +73,8 @@ fn Entry.spot(self, retries: Int) -> Spot? {
   fault = @fault else Fault { action: :examine, times: 0 }
   var causes = List.filled(min(fault.times, 1 + retries), fault.mishap.cause)
   var is_lost = fault.times > retries
-  if not is_lost and @answer is :refused(reason) {
-    causes.push(:refused(reason))
+  if not is_lost and @answer is :error(reason) {
+    causes.push(:error(reason))
     is_lost = true
   }
 
@@ -187,8 +187,8 @@ fn expect_true_to(history: History, tree: Tree, findings: Findings, policy: Poli
     step = Step { action, path: spot.path }
     if action == :examine
         and history.answered_at(spot.path) is not none
-        and tree.at(spot.path).answer is :refused(reason) {
-      expect causes == history.causes(step) + [:refused(reason)] and spot.fate == :given_up
+        and tree.at(spot.path).answer is :error(reason) {
+      expect causes == history.causes(step) + [:error(reason)] and spot.fate == :given_up
     } else {
       expect causes == history.causes(step)
       expect spot.fate != :given_up or history.tries_in_vain(step) >= 1 + policy.retries
@@ -328,7 +328,7 @@ test "earlier trouble is unresolved until it answers, and then recovered" {
   expect folder.recall(:failed_to_list(:stalled))
   expect folder.recall(:failed_to_pass(:stalled))
   expect folder.recall(:failed_to_examine("a", :stalled))
-  expect folder.recall(:failed_to_examine("b", :refused("bad inode")))
+  expect folder.recall(:failed_to_examine("b", :error("bad inode")))
   expect spots_in(folder, no_retries).map(spot => spot.fate) == List.filled(5, Fate.unresolved)
   expect gaps_in(folder).map(gap => gap.missing) == [:listing, :entry, :entry]
 
@@ -401,7 +401,7 @@ test "however often it's killed and resumed, a survey asks for nothing twice and
   if seeds.is_empty() and not reports[0].is_complete() {
     expect findings.gaps == [Gap { path: [], missing: :listing }]
   } else {
-    expect findings.gaps.size == tree.entries.count(entry => entry.answer is :refused(_))
+    expect findings.gaps.size == tree.entries.count(entry => entry.answer is :error(_))
   }
 
   var settled = List<Step>()
@@ -477,10 +477,10 @@ fn Kept.add_bare_run(edit self, run: Run) -> Findings {
       _ if not assignment.job.folder.is_empty() => [:opened, :failed(gone), :closed]
       :list => bare.reports_of(assignment.job)
       :examine(names) =>
-        [Progress.opened] + names.map(_ => Progress.examined(:refused(gone))) + [:closed]
+        [Progress.opened] + names.map(_ => Progress.examined(:error(gone))) + [:closed]
     }
 
-    for progress in reports { _ = survey.record(edit assignment, progress) }
+    for progress in reports { _ = survey.take_report(edit assignment, progress) }
   }
 
   @notes.append(survey.take_notes())

@@ -25,7 +25,7 @@ pub data EntryTrouble {
 // Oldest first.
 pub fn EntryTrouble.causes(self) -> List<Cause> {
   var causes = @tries.causes_in_all_runs()
-  if @error is some(reason) { causes.push(:refused(reason)) }
+  if @error is some(reason) { causes.push(:error(reason)) }
   causes
 }
 
@@ -214,7 +214,7 @@ pub fn Folder.examined(edit self, name: Text, answer: Answer, next_job: Int) -> 
   }
 
   // An error is never counted as an entry.
-  claim if answer is :refused(_) { @ledger.totals == (old @ledger).totals }
+  claim if answer is :error(_) { @ledger.totals == (old @ledger).totals }
 
   // Any answer ends the run.
   claim @names_in_run.is_empty()
@@ -224,7 +224,7 @@ pub fn Folder.examined(edit self, name: Text, answer: Answer, next_job: Int) -> 
   @first_job_after_answer = next_job
   match answer {
     :facts(facts) => @ledger.answer(name, facts)
-    :refused(reason) => {
+    :error(reason) => {
       is_first = @ledger.answer(name, none)
       if is_first {
         @troubles.get_or_insert(name, EntryTrouble {}).error = reason
@@ -239,21 +239,21 @@ pub fn Folder.failed_to_open(edit self, setback: Setback) {
   claim @opening.failed_in_a_row
     == (old @opening).failed_in_a_row + if (old @opening).is_new_try(setback.job) { 1 } else { 0 }
 
-  @opening.record(setback)
+  @opening.charge(setback)
 }
 
 pub fn Folder.failed_to_pass(edit self, setback: Setback) {
   claim @closing.failed_in_a_row
     == (old @closing).failed_in_a_row + if (old @closing).is_new_try(setback.job) { 1 } else { 0 }
 
-  @closing.record(setback)
+  @closing.charge(setback)
 }
 
 // A helper was lost as it closed the folder after its work, so there's nothing to retry.
 pub fn Folder.failed_to_finish(edit self, cause: Cause) {
   claim @closing.failed_in_a_row == (old @closing).failed_in_a_row
 
-  @closing.note(cause)
+  @closing.excuse(cause)
 }
 
 // Returns whether to list it again.
@@ -267,7 +267,7 @@ pub fn Folder.failed_to_list(edit self, setback: Setback, retries: Size) -> Bool
     0 < @most_listings_left(retries) < (old self).most_listings_left(retries)
   }
 
-  @listing.record(setback)
+  @listing.charge(setback)
   not @listing.are_used_up(retries)
 }
 
@@ -336,7 +336,7 @@ pub fn Folder.failed_to_examine(
 
   @suspects.add(suspect)
   edit tries = @troubles.get_or_insert(suspect, EntryTrouble {}).tries
-  tries.record(setback)
+  tries.charge(setback)
   if not tries.are_used_up(retries) { pieces.push([suspect]) }
   pieces
 }
@@ -366,7 +366,7 @@ pub fn Folder.recall(edit self, incident: Incident) -> Bool {
     :failed_to_examine(name, _) if not @ledger.waiting.has(name) => return false
     :failed_to_examine(name, cause) => {
       @troubles.get_or_insert(name, EntryTrouble {}).tries.recall(cause)
-      if cause is not :refused(_) { @suspects.add(name) }
+      if cause is not :error(_) { @suspects.add(name) }
     }
     :failed_to_pass(cause) => @closing.recall(cause)
     :failed_to_finish(cause) => @closing.recall(cause, held_up_work: false)

@@ -35,14 +35,14 @@ test "a run of stalled entries holds back the untried ones, until any entry answ
   _ = folder.failed_to_examine("b", ["c"], stall_of(3), retries: 2)
   expect folder.holds_back("c", branch_after: 2) and not folder.holds_back("b", branch_after: 2)
 
-  _ = folder.examined("b", :refused("I/O error"), next_job: 5)
+  _ = folder.examined("b", :error("I/O error"), next_job: 5)
   expect not folder.holds_back("c", branch_after: 2)
 }
 
 test "scattered stalls that are noticed together aren't a run" {
   var folder = Folder.new()
   _ = folder.found(["good", "a", "b", "c"])
-  _ = folder.examined("good", :refused("I/O error"), next_job: 2)
+  _ = folder.examined("good", :error("I/O error"), next_job: 2)
   for job, name in ["a", "b"] {
     _ = folder.failed_to_examine(
       name,
@@ -74,7 +74,7 @@ test "entries that only gave errors in an earlier run can make a dead folder" {
   var folder = Folder.new()
   _ = folder.found(["a", "b", "c"])
   for name in ["a", "b", "c"] {
-    expect folder.recall(:failed_to_examine(name, :refused("I/O error")))
+    expect folder.recall(:failed_to_examine(name, :error("I/O error")))
   }
 
   for job, name in ["a", "b"] {
@@ -95,7 +95,7 @@ test "however often a listing failed in earlier runs, new names renew its retrie
 test "suspects are resumed in the order that they first stalled, whatever errors came before" {
   var folder = Folder.new()
   _ = folder.found(["a", "b"])
-  expect folder.recall(:failed_to_examine("a", :refused("I/O error")))
+  expect folder.recall(:failed_to_examine("a", :error("I/O error")))
   for name in ["b", "a"] { expect folder.recall(:failed_to_examine(name, :stalled)) }
   expect folder.waiting_suspects() == [["b"], ["a"]]
 }

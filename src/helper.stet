@@ -8,7 +8,7 @@ import ./protocol { Answer, Job, Message, Progress, StallPoint }
 import ./totals { ByteCount, Facts, Kind }
 
 // Why a step failed, which is usually the system's reason for failing a call.
-type Refusal { reason: Text }
+type StepFailed { reason: Text }
 
 // Does each job that arrives on standard input, until that ends.
 pub fn serve(top: Path) {
@@ -22,14 +22,14 @@ fn send(message: Message) { io.write_stdout(message.line()) }
 fn perform(top: Path, job: Job, report: fn(Progress) fails io.Error) {
   rehearse(job, :opening(0))
   var route = Set<Identity>()
-  var folder = enter(edit route, () => io.Folder.open_to_read(top)) catch refusal {
-    report(:failed(refusal.reason))
+  var folder = enter(edit route, () => io.Folder.open_to_read(top)) catch failure {
+    report(:failed(failure.reason))
     return
   }
 
   report(:opened)
-  last = work(edit folder, edit route, job, report) catch Refusal(refusal) {
-    :failed(refusal.reason)
+  last = work(edit folder, edit route, job, report) catch StepFailed(failure) {
+    :failed(failure.reason)
   }
 
   report(last)
@@ -45,7 +45,7 @@ fn enter(edit route: Route, open: fn() -> io.Folder fails io.Error) -> io.Folder
   folder = ask(open)
   metadata = ask(() => file_details.metadata_of(folder))
   is_new = route.add(Identity { device: metadata.device, inode: metadata.inode })
-  if not is_new { fail Refusal { reason: "it contains itself" } }
+  if not is_new { fail StepFailed { reason: "it contains itself" } }
   folder
 }
 
@@ -107,7 +107,7 @@ fn list(folder: io.Folder, job: Job, report: fn(Progress) fails io.Error) {
   }
 
   rehearse(job, :listing)  // An empty folder has no first batch.
-  if is_empty and not job.may_be_empty { fail Refusal { reason: "it's empty" } }
+  if is_empty and not job.may_be_empty { fail StepFailed { reason: "it's empty" } }
 }
 
 fn next_names(folder: io.Folder, from_start: Bool) -> List<Text> {
@@ -129,11 +129,11 @@ fn examine(folder: io.Folder, job: Job, name: Str) -> Answer {
   rehearse(job, :entry(name))
   metadata = ask(
     () => file_details.metadata_in(folder, name) else fail folder.error(name, :missing)
-  ) catch refusal {
-    return :refused(refusal.reason)
+  ) catch failure {
+    return :error(failure.reason)
   }
 
-  bytes = ByteCount.of(metadata.size) else return :refused("its size is negative")
+  bytes = ByteCount.of(metadata.size) else return :error("its size is negative")
   :facts(Facts { kind: kind_of(metadata.kind), bytes })
 }
 
@@ -155,6 +155,6 @@ fn ask<T: Owned>(call: fn() -> T fails io.Error) -> T {
   FileInfo.forget_causes()
   call() catch e {
     cause = FileInfo.take_cause(e.reason)
-    fail Refusal { reason: if cause is some(exact) { "{exact}" } else { "{e.reason}" } }
+    fail StepFailed { reason: if cause is some(exact) { "{exact}" } else { "{e.reason}" } }
   }
 }

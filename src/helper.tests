@@ -18,7 +18,7 @@ test "each name gets an answer, even after one that has gone" {
   Fs.files["top/note"] = [1, 2, 3]
   expect reports_of(Job { folder: [], work: :examine(["gone", "note"]) }) == [
     :opened,
-    :examined(:refused("no such file or directory")),
+    :examined(:error("no such file or directory")),
     :examined(:facts(Facts { kind: :file, bytes: 3 })),
     :closed,
   ]
@@ -28,20 +28,16 @@ test "no error about an entry is taken for facts, or keeps the next from being t
   Fs.files["top/bad"] = []
   Fs.files["top/note"] = [1, 2, 3]
   FileInfo.stat.answer_next(:failed(each(system.FsError.all)))
-  expect reports_of(Job { folder: [], work: :examine(["bad", "note"]) }) is [
-    :opened,
-    :examined(:refused(_)),
-    :examined(:facts(Facts { kind: :file, bytes: 3 })),
-    :closed,
-  ]
+  expect reports_of(Job { folder: [], work: :examine(["bad", "note"]) })
+    is [:opened, :examined(:error(_)), :examined(:facts(Facts { kind: :file, bytes: 3 })), :closed]
 }
 
-test "a refusal gives the system's exact cause" {
+test "an error has the system's exact cause" {
   Fs.files["top/bad"] = []
   FileInfo.stat.answer_next(:failed(:other))
   FileInfo.take_cause.answer_next(unix.SystemError { number: 5 })
   expect reports_of(Job { folder: [], work: :examine(["bad"]) })
-    == [:opened, :examined(:refused("input/output error")), :closed]
+    == [:opened, :examined(:error("input/output error")), :closed]
 }
 
 test "a link is described, and never followed" {

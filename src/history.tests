@@ -11,7 +11,7 @@ pub data History { events: List<Event> = [] }
 fn Event.cause(self) -> Cause? {
   match @move.outcome {
     :lost(cause) => cause
-    :report(:failed(reason)) => :refused(reason)
+    :report(:failed(reason)) => :error(reason)
     :report(_) => none
   }
 }
@@ -22,7 +22,7 @@ pub fn History.causes(self, step: Step) -> List<Cause> {
 }
 
 fn Event.cause_or_error(self) -> Cause? {
-  if @move.outcome is :report(:examined(:refused(reason))) { :refused(reason) } else { @cause() }
+  if @move.outcome is :report(:examined(:error(reason))) { :error(reason) } else { @cause() }
 }
 
 // Like `causes`, with each error that an entry gave as its answer.

@@ -64,7 +64,7 @@ pub fn Ledger.end_listing(edit self) {
   @answered = Set()
 }
 
-// Takes the answer for a name, which has no facts if the system refused to give them. Returns
+// Takes the answer for a name, which has no facts if the system gave an error. Returns
 // whether that name was waiting for one.
 pub fn Ledger.answer(edit self, name: Text, facts: Facts?) -> Bool {
   claim result == (old @waiting).has(name)

@@ -13,7 +13,7 @@ test "a name that a replacement lists and answers again counts once" {
   expect ledger.waiting.keys() == ["c"]
 }
 
-test "a refused or unlisted name isn't counted" {
+test "a name that gave an error, or was never listed, isn't counted" {
   var ledger = Ledger.new()
   expect ledger.list("a") and ledger.answer("a", none)
   expect not ledger.answer("b", small_file)

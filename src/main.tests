@@ -12,7 +12,7 @@ import ./protocol { Message, Progress }
 import ./totals { Facts }
 
 // What happens when a helper asks the system about an entry.
-type Ailment = takes(Duration) | refuses(system.FsError)
+type Ailment = takes(Duration) | fails_with(system.FsError)
 
 // The disk as the helpers see it. An entry whose name has no ailment is healthy.
 type AgingDisk { ailments: Map<Text, Ailment> }
@@ -26,7 +26,7 @@ AgingDisk is FileInfo {
     if at is :below(_, name) and @ailments.get(name.utf8_lossy()) is some(ailment) {
       match ailment {
         :takes(time) => Sim.block_core(time.ms())
-        :refuses(reason) => return :failed(reason)
+        :fails_with(reason) => return :failed(reason)
       }
     }
 
@@ -138,7 +138,7 @@ test "among slow entries, only the one that outlasts the timeout is blamed" with
 }
 
 test "an entry that answers with an error is named, and not counted or retried" with scenarios {
-  with_tree([("b", :refuses(:denied)), ("old", :refuses(:denied))], () => {
+  with_tree([("b", :fails_with(:denied)), ("old", :fails_with(:denied))], () => {
     run = run_command("top")
     expect run.exit_code == 1 and run.stderr == ""
     expect run.stdout == """
@@ -423,7 +423,7 @@ test "three runs try all six entries of a dead folder" with scenarios {
 }
 
 test "an error is asked about again in each run, and adds up" with scenarios {
-  with_tree([("b", :refuses(:denied))], () => {
+  with_tree([("b", :fails_with(:denied))], () => {
     _ = run_command("top --record kept")
     run = run_command("top --record kept")
     expect run.stdout.contains("b     entry failed (access is denied) 2 times; given up")

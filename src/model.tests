@@ -11,7 +11,7 @@ pub type Few = Size where it <= 3
 pub table Mishap | cause: Cause {
   stall          | :stalled
   death          | :helper_died
-  error          | :refused("bad block")
+  error          | :error("bad block")
 }
 
 // A step that goes wrong the first `times` times that it's tried.
@@ -53,7 +53,7 @@ fn Seed.answer(self) -> Answer {
     :file => :facts(Facts { kind: :file, bytes: @bytes })
     :link => :facts(Facts { kind: :link, bytes: @bytes })
     :other => :facts(Facts { kind: :other, bytes: @bytes })
-    :unreadable => :refused("bad inode")
+    :unreadable => :error("bad inode")
   }
 }
 
@@ -119,7 +119,7 @@ fn Tree.goes_wrong(edit self, step: Step, edit moves: List<Move>) -> Bool {
   cause = mishap.cause
   moves.push(Move {
     step,
-    outcome: if cause is :refused(reason) { :report(:failed(reason)) } else { :lost(cause) },
+    outcome: if cause is :error(reason) { :report(:failed(reason)) } else { :lost(cause) },
   })
 
   true

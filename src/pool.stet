@@ -153,7 +153,7 @@ fn Pool.hand_out_jobs(edit self, edit survey: Survey) {
     assignment = survey.assign() else return
     job = Job { ..assignment.job, stall_at: @rehearsal.next_stall(assignment.job) }
 
-    // This is only refused by a helper that has died, and its exit then gives the job back.
+    // This only fails if the helper has died, and its exit then gives the job back.
     _ = @processes.send(key, job.line())
     helper.state = :busy(assignment)
     helper.silent_for = 0s
@@ -235,7 +235,7 @@ fn Helper.hear(edit self, take bytes: List<u8>, edit survey: Survey) {
       :ready => if @state is :starting { @state = :idle } else { fail OutOfTurn {} }
       :progress(progress) => {
         is_over = match edit @state {
-          :busy(assignment) => survey.record(edit assignment, progress)
+          :busy(assignment) => survey.take_report(edit assignment, progress)
           :starting | :idle => fail OutOfTurn {}
         }
 

@@ -173,5 +173,5 @@ test "helpers that are abandoned at any byte, and then carry on, change no total
 
   findings = Findings.of(bench.survey)
   expect findings.totals == totals_of(tree.entries[1..])
-  expect findings.gaps.size == tree.entries.count(entry => entry.answer is :refused(_))
+  expect findings.gaps.size == tree.entries.count(entry => entry.answer is :error(_))
 }

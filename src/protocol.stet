@@ -30,7 +30,7 @@ pub type Progress =
   | examined(Answer)   // This is for the job's next name. The last one ends the work.
   | failed(Text)       // The folder couldn't be opened or listed, which ends the work.
 
-pub type Answer = facts(Facts) | refused(Text)
+pub type Answer = facts(Facts) | error(Text)
 
 // A helper says once that it's ready, before it touches the tree.
 pub type Message = ready | progress(Progress)

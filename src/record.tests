@@ -1,5 +1,7 @@
+import codec
 import system { FakeDisk }
 import unix
+import ./totals { Facts }
 
 with Fs, Disk, FileInfo, FileControl = FakeDisk.new()
 
@@ -43,6 +45,28 @@ test "any sections read back, over several runs" (earlier: List<Section>, later:
   save_all(earlier)
   save_all(later)
   expect read_back() == [first] + earlier + later
+}
+
+test "a record is read and written just as earlier builds did" {
+  notes = Section.notes([
+    Note { place: 0, news: :found(["a", "b"]) },
+    Note { place: 0, news: :trouble(:failed_to_examine("a", :stalled)) },
+    Note { place: 0, news: :trouble(:failed_to_examine("a", :error("bad inode"))) },
+    Note { place: 0, news: :trouble(:failed_to_pass(:helper_died)) },
+    Note { place: 0, news: :trouble(:passed(true)) },
+    Note { place: 0, news: :counted("b", Facts { kind: :file, bytes: 3 }) },
+    Note { place: 0, news: :listed },
+  ])
+
+  save_all([:rehearsal, notes])
+  expect read_back() == [first, :rehearsal, notes]
+  expect codec.hex(io.read("kept"))
+    == [
+      "737572766579207265636f726420310a7c000000000000009187a8a601df7754340800000000000000c1b36c",
+      "442f746f700300000000000000c014af5900000000000000c14bdda70281f72afac1601f624161416200c107",
+      "47c25ce34161c0b33e00c10747c25ce34161c14fb14962616420696e6f646500c10747c152b6c0d2ad00c107",
+      "47c1a5e60100c2c95c416282503bb5b5c0a9fd0300c023c100",
+    ].join("")
 }
 
 test "a missing or empty file starts a new record" {

@@ -119,7 +119,7 @@ fn describe_cause(cause: Cause) -> Text {
   match cause {
     :stalled => "stalled"
     :helper_died => "lost its helper"
-    :refused(reason) => "failed ({reason})"
+    :error(reason) => "failed ({reason})"
   }
 }
 
@@ -202,7 +202,7 @@ test "the map shows each folder once, with all of its trouble" {
     Spot { path: ["a"], trouble: :step(:open, [:helper_died]), fate: :recovered },
     Spot {
       path: ["a"],
-      trouble: :step(:list, [:stalled, :refused("I/O error"), :stalled]),
+      trouble: :step(:list, [:stalled, :error("I/O error"), :stalled]),
       fate: :given_up,
     },
     Spot { path: ["a", "b", "c"], trouble: :step(:examine, [:stalled]), fate: :unresolved },

@@ -23,7 +23,7 @@ pub fn Survey.recall(edit self, note: Note) -> Bool {
     :listed => @nodes[place].folder.listed()
     :counted(name, facts) => {
       if not @nodes[place].folder.ledger.waiting.has(name) { return false }
-      @record_answer(place, name, :facts(facts))
+      @take_answer(place, name, :facts(facts))
     }
     :trouble(incident) => return @nodes[place].folder.recall(incident)
   }

@@ -218,7 +218,7 @@ fn Survey.queue_leftovers(edit self, place: FolderId, pieces: [Names]) {
 }
 
 // Takes in one report, and says whether that was the job's last.
-pub fn Survey.record(edit self, edit assignment: Assignment, progress: Progress) -> Bool {
+pub fn Survey.take_report(edit self, edit assignment: Assignment, progress: Progress) -> Bool {
   claim if succeeds {
     every duty: Duty {
       if @is_loose(duty) {
@@ -245,7 +245,7 @@ pub fn Survey.record(edit self, edit assignment: Assignment, progress: Progress)
   place = assignment.place()
   match (assignment.action(), progress) {
     (_, :failed(reason)) => {
-      _ = @abandon(assignment, :refused(reason))
+      _ = @abandon(assignment, :error(reason))
       assignment.stage = :finishing
       if assignment.opened == 0 { return true }
     }
@@ -279,10 +279,10 @@ pub fn Survey.record(edit self, edit assignment: Assignment, progress: Progress)
     }
     (:examine, :examined(answer)) => {
       name = assignment.unanswered()[0]
-      @record_answer(place, name, answer)
+      @take_answer(place, name, answer)
       @note(place, match answer {
         :facts(facts) => :counted(name, facts)
-        :refused(reason) => :trouble(:failed_to_examine(name, :refused(reason)))
+        :error(reason) => :trouble(:failed_to_examine(name, :error(reason)))
       })
 
       assignment.answered += 1
@@ -294,7 +294,7 @@ pub fn Survey.record(edit self, edit assignment: Assignment, progress: Progress)
   false
 }
 
-fn Survey.record_answer(edit self, place: FolderId, name: Text, answer: Answer) {
+fn Survey.take_answer(edit self, place: FolderId, name: Text, answer: Answer) {
   claim not @nodes[place].folder.ledger.waiting.has(name)
   claim every at: Size { @is_fully_listed(at) == (old self).is_fully_listed(at) }
   claim every duty: Duty {

@@ -6,7 +6,7 @@ const a_folder = Progress.examined(:facts(Facts { kind: :folder }))
 // Hands out the next job, and has it report this much.
 fn Survey.play(edit self, reports: [Progress]) -> Assignment {
   var assignment = @assign() else panic("there's no job")
-  for progress in reports { _ = @record(edit assignment, progress) }
+  for progress in reports { _ = @take_report(edit assignment, progress) }
   assignment
 }
 
@@ -45,7 +45,7 @@ test "work below a given-up folder resumes if another helper gets in after all" 
   _ = survey.abandon(stuck, :stalled)
   expect survey.assign() is none
 
-  _ = survey.record(edit slow, :opened)
+  _ = survey.take_report(edit slow, :opened)
   expect survey.play([]).job == stuck.job
 }
 
@@ -54,13 +54,13 @@ test "a listing that always stalls is given up, even if its folder keeps gaining
   var survey = Survey.new(Policy { retries, branch_after: 16 }), tries = 0
   while tries < 1000 and survey.assign() is some(assigned) {
     var assignment = assigned
-    _ = survey.record(edit assignment, :opened)
+    _ = survey.take_report(edit assignment, :opened)
     if assignment.job.work is :list {
       tries += 1
-      _ = survey.record(edit assignment, :found(["log {tries}"]))
+      _ = survey.take_report(edit assignment, :found(["log {tries}"]))
       _ = survey.abandon(assignment, :stalled)
     } else {
-      _ = survey.record(edit assignment, a_file)
+      _ = survey.take_report(edit assignment, a_file)
     }
   }
 

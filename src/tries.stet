@@ -1,7 +1,9 @@
-// The record of one step that has gone wrong, which decides whether it's tried again.
+// The failures of one step, which decide whether it's tried again.
+import bytes { Bytes }
 
 // Why a helper didn't get past a step.
-pub type Cause = stalled | helper_died | refused(Text)
+pub type Cause = stalled | helper_died | error(Text)
+pub Cause is Bytes { error as "refused" }  // Records have always had this name for it.
 
 // Jobs are numbered as they're handed out. `job` is the one that went wrong, and `next_job` is the
 // first to be handed out after that was noticed.
@@ -35,7 +37,7 @@ pub fn Tries.new() -> Tries {
 
 // Several helpers may run into one hung folder together. That's a single try, since a job is only
 // a retry if it was handed out after the last failure.
-pub fn Tries.record(edit self, setback: Setback) {
+pub fn Tries.charge(edit self, setback: Setback) {
   claim @causes == old @causes + [setback.cause]
   claim if setback.job >= old @first_retry_job {
     @failed_in_a_row == old @failed_in_a_row + 1 and @first_retry_job == setback.next_job
@@ -51,7 +53,7 @@ pub fn Tries.record(edit self, setback: Setback) {
 }
 
 // Keeps a failure that cost no work, and so costs no try.
-pub fn Tries.note(edit self, cause: Cause) {
+pub fn Tries.excuse(edit self, cause: Cause) {
   claim self == Tries { ..old self, causes: old @causes + [cause] }
 
   @causes.push(cause)
@@ -104,7 +106,7 @@ test "a step gets one try and its retries" (retries: u8) {
   var tries = Tries.new()
   for job in 0..=Int(retries) {
     expect not tries.are_used_up(retries)
-    tries.record(Setback { cause: :stalled, job, next_job: job + 1 })
+    tries.charge(Setback { cause: :stalled, job, next_job: job + 1 })
   }
 
   expect tries.are_used_up(retries)
@@ -114,6 +116,6 @@ test "a step gets one try and its retries" (retries: u8) {
 
 test "helpers that stall together use up no retry" {
   var tries = Tries.new()
-  for job in 0..4 { tries.record(Setback { cause: :stalled, job, next_job: 4 }) }
+  for job in 0..4 { tries.charge(Setback { cause: :stalled, job, next_job: 4 }) }
   expect not tries.are_used_up(1)
 }
