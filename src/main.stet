@@ -10,6 +10,7 @@ import ./helper
 import ./journal { Note }
 import ./keeper { Keeper }
 import ./lookup
+import ./messages
 import ./notices { Backlog, Notices, say }
 import ./placement { ListPlace, Output }
 import ./pool { Pool }
@@ -94,7 +95,7 @@ fn start_survey(options: Options) -> Outcome {
     options.record_output(),
     options.list_output(),
   ) catch misplaced {
-    say(report.describe_misplaced(misplaced))
+    say(messages.describe_misplaced(misplaced))
     return :refused
   }
 
@@ -102,7 +103,7 @@ fn start_survey(options: Options) -> Outcome {
   var keeper: Keeper? = none
   if placed.record is some(place) {
     keeper = Keeper.open(place, options.is_rehearsal(), edit survey) catch refusal {
-      say(report.describe_refusal(place.outside.output.file.text(), refusal))
+      say(messages.describe_refusal(place.outside.output.file.text(), refusal))
       return :refused
     }
   }
@@ -112,7 +113,7 @@ fn start_survey(options: Options) -> Outcome {
 
 fn keep(edit keeper: Keeper?, take notes: List<Note>, is_last: Bool) {
   if edit keeper is some(open) and open.keep(notes, is_last) is some(reason) {
-    say(report.describe_refusal(open.file, :cannot_keep(reason)))
+    say(messages.describe_unkept(open.file, reason))
   }
 }
 
@@ -123,14 +124,14 @@ fn write_list(options: Options, list: ListPlace?, findings: Findings) -> Bool {
     :outside(outside) => {
       file = ListFile.new(outside, options.record?.path())
       file.save(findings.gaps) catch e {
-        say(report.describe_unwritten(file.name, e.reason))
+        say(messages.describe_unwritten(file.name, e.reason))
         return false
       }
 
       true
     }
     :refused(misplaced) => {
-      say(report.describe_misplaced(misplaced))
+      say(messages.describe_misplaced(misplaced))
       false
     }
   }
@@ -169,7 +170,7 @@ fn run_survey(
       options.folder.setting(),
       edit survey,
       notes => keep(edit keeper, notes, is_last: false),
-      notice => say(report.describe_notice(top, notice)),
+      notice => say(messages.describe_notice(top, notice)),
     )
     ending == :no_helper_starts
   } catch e {

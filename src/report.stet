@@ -1,12 +1,9 @@
 // Writes a survey's findings for the operator.
-import exec
 import printf
 import system
 import unicode
 import ./findings { Fate, Findings, Gap, Missing, Spot, Trouble }
-import ./placement { Misplaced, Objection }
-import ./pool { Notice }
-import ./record { Refusal }
+import ./spelling { spell }
 import ./survey { Action }
 import ./totals { Totals }
 import ./tries { Cause }
@@ -28,49 +25,6 @@ pub fn write(top: Str, findings: Findings, resumed_with: Int?, is_rehearsal: Boo
 
   sections.push(verdict(findings))
   sections.join("\n")
-}
-
-pub fn describe_notice(top: Str, notice: Notice) -> Text {
-  match notice {
-    :abandoned(step, cause) =>
-      "{full_path(top, step.path)}: {describe_action(step.action)} {describe_cause(cause)}"
-    :did_not_start(ending, left) =>
-      "a helper didn't start ({describe_ending(ending)}), which leaves {left}"
-    :helper_error(message) => "a helper says: {message.trim()}"
-  }
-}
-
-pub fn describe_refusal(file: Str, refusal: Refusal) -> Text {
-  name = escape(file)
-  match refusal {
-    :not_a_record => "{name} is not a survey record, or is damaged"
-    :another_folder(folder) => "{name} is the record of another folder, {escape(folder)}"
-    :in_use => "{name} is in use by a running survey"
-    :cannot_keep(reason) => "can't keep the survey in {name}: {reason}"
-  }
-}
-
-pub fn describe_unwritten(file: Str, reason: Str) -> Text {
-  "can't write what's unsurveyed to {escape(file)}: {reason}"
-}
-
-pub fn describe_misplaced(misplaced: Misplaced) -> Text {
-  file = misplaced.output.file.text()
-  match (misplaced.output.role, misplaced.objection) {
-    (:record, :inside) => "{escape(file)} is inside the folder to be surveyed"
-    (:record, objection) => describe_refusal(file, :cannot_keep(describe_objection(objection)))
-    (:list, objection) => describe_unwritten(file, describe_objection(objection))
-  }
-}
-
-table describe_objection(objection: Objection) -> Str {
-  :inside            => "it's inside the surveyed folder"
-  :hangs             => "looking it up hangs"
-  :no_working_folder => "no helper could find the working folder"
-}
-
-fn describe_ending(ending: exec.ExitStatus) -> Text {
-  if ending is :failed(reason) { "{reason}" } else { "{ending}" }
 }
 
 // Draws just the part of the tree that leads to the spots, which are sorted by path.
@@ -115,7 +69,7 @@ fn describe_causes(causes: [Cause]) -> Text {
     .join(", ")
 }
 
-fn describe_cause(cause: Cause) -> Text {
+pub fn describe_cause(cause: Cause) -> Text {
   match cause {
     :stalled => "stalled"
     :helper_died => "lost its helper"
@@ -123,7 +77,7 @@ fn describe_cause(cause: Cause) -> Text {
   }
 }
 
-table describe_action(action: Action) -> Str {
+pub table describe_action(action: Action) -> Str {
   :open    => "opening"
   :list    => "listing"
   :examine => "entry"
@@ -170,16 +124,11 @@ fn verdict(findings: Findings) -> Text {
   "Incomplete: {counted}, {findings.gaps.size.with_noun("part", "parts")} unsurveyed.\n"
 }
 
-// The path that the operator knows a place by.
-pub fn spell(top: Str, path: [Text]) -> Text {
-  if path.is_empty() { top } else { "{top.trim_suffix("/")}/{path.join("/")}" }
-}
-
-fn full_path(top: Str, path: [Text]) -> Text { escape(spell(top, path)) }
+pub fn full_path(top: Str, path: [Text]) -> Text { escape(spell(top, path)) }
 
 // Writes control characters and bytes that aren't UTF-8 as \xNN. A name then can't forge a line or
 // steer the terminal, and still says exactly which entry is meant.
-fn escape(name: Str) -> Text {
+pub fn escape(name: Str) -> Text {
   var escaped = ""
   for character in name.chars {
     text = "{character}"

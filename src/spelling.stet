@@ -1,4 +1,9 @@
-// Compares paths by their spelling alone, which touches no storage.
+// Spells paths, and compares them by their spelling alone, which touches no storage.
+
+// The path that the operator knows a place by.
+pub fn spell(top: Str, path: [Text]) -> Text {
+  if path.is_empty() { top } else { "{top.trim_suffix("/")}/{path.join("/")}" }
+}
 
 // `here` is the working folder. If that isn't known, nor is a relative path's place.
 pub fn absolute(path: Str, here: Text?) -> Text? {

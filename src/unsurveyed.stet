@@ -4,7 +4,7 @@ import system
 import tasks
 import ./findings { Gap }
 import ./placement { Outside }
-import ./report
+import ./spelling { spell }
 
 // Why the list isn't written.
 pub type Unwritten { pub readonly reason: Text }
@@ -88,12 +88,12 @@ pub fn paths_of(top: Str, gaps: [Gap]) -> List<List<u8>> {
   paths
 }
 
-fn entry_path(top: Str, path: [Text]) -> List<u8> { system.raw_name_bytes(report.spell(top, path)) }
+fn entry_path(top: Str, path: [Text]) -> List<u8> { system.raw_name_bytes(spell(top, path)) }
 
 fn path_in(top: Str, folder: [Text], name: Text) -> List<u8> {
   entry_path(top, copy folder + [name])
 }
 
 fn folder_path(top: Str, path: [Text]) -> List<u8> {
-  system.raw_name_bytes("{report.spell(top, path).trim_end_chars("/")}/")
+  system.raw_name_bytes("{spell(top, path).trim_end_chars("/")}/")
 }
