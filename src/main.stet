@@ -57,8 +57,16 @@ fn Options.list_output(self) -> Output? {
 table Outcome | exit_code: u8 {
   complete    | 0
   incomplete  | 1
-  broke_down  | 2
-  refused     | 2
+  refused     | 2  // A FILE couldn't be used, so nothing was surveyed.
+  broke_down  | 2  // The helpers wouldn't start, or made no sense.
+  unwritten   | 2  // The report, the list or a save of the record couldn't be written.
+}
+
+table outcome_of(is_all_written: Bool, is_complete: Bool, has_broken_down: Bool) -> Outcome {
+  false | _     | _     => :unwritten
+  true  | true  | _     => :complete
+  true  | false | true  => :broke_down
+  true  | false | false => :incomplete
 }
 
 // How long a survey that's been told to stop may take over its report.
@@ -69,12 +77,8 @@ fn survey_to_the_end(options: Options) -> Outcome {
   // the record would only print if it waited, which it never does.
   claim never uses Log except [io.File.lock]
 
-  outcome = start_survey(options) catch e {
-    say("{e}")
-    :broke_down
-  }
-
-  notices.flush()
+  outcome = start_survey(options)
+  notices.flush()  // The task that prints them ends with this one.
   outcome
 }
 
@@ -111,32 +115,6 @@ fn start_survey(options: Options) -> Outcome {
   run_survey(options, survey, keeper, placed.list)
 }
 
-fn keep(edit keeper: Keeper?, take notes: List<Note>, is_last: Bool) {
-  if edit keeper is some(open) and open.keep(notes, is_last) is some(reason) {
-    say(messages.describe_unkept(open.file, reason))
-  }
-}
-
-// Returns false if a list was asked for, and can't be written.
-fn write_list(options: Options, list: ListPlace?, findings: Findings) -> Bool {
-  place = list else return true
-  match place {
-    :outside(outside) => {
-      file = ListFile.new(outside, options.record?.path())
-      file.save(findings.gaps) catch e {
-        say(messages.describe_unwritten(file.name, e.reason))
-        return false
-      }
-
-      true
-    }
-    :refused(misplaced) => {
-      say(messages.describe_misplaced(misplaced))
-      false
-    }
-  }
-}
-
 // Reports what it has found, even if it's stopped early.
 fn run_survey(
   options: Options,
@@ -161,16 +139,34 @@ fn run_survey(
   // The list goes with the report, and a survey can't seem to have gone well without it.
   claim before ListFile.save { io.write_stdout called }
   claim after io.write_stdout returned _ { list is not some(:outside(_)) or ListFile.save called }
-  claim if list is not none and succeeds and result != :broke_down { ListFile.save returned _ }
+  claim if list is not none and result != :unwritten { ListFile.save returned _ }
 
-  top = options.folder.text()
+  has_broken_down = gather(options, edit survey, edit keeper)
+
+  // Both streams may go to one place, where notices that were still waiting would get mixed into
+  // the report.
+  notices.flush()
+
+  findings = Findings.of(survey)
+  is_rehearsal = options.is_rehearsal() or keeper?.was_rehearsal == true
+  text = report.write(options.folder.text(), findings, keeper?.resumed_with, is_rehearsal)
+  is_all_written = publish(options, text, findings, list) and keeper?.has_failed != true
+  outcome_of(is_all_written, findings.is_complete(), has_broken_down)
+}
+
+// Has helpers work until the survey is over or is stopped, and saves what they find. Returns
+// whether it broke down.
+fn gather(options: Options, edit survey: Survey, edit keeper: Keeper?) -> Bool {
+  proved require every duty: Duty { not survey.is_loose(duty) }
+
+  // It mustn't outlive this call. Its helpers may take every descriptor, and the list needs some.
   var pool = Pool.new(options.helpers, options.timeout, Rehearsal.new(options.stall))
   has_broken_down = {
     ending = pool.run(
       options.folder.setting(),
       edit survey,
       notes => keep(edit keeper, notes, is_last: false),
-      notice => say(messages.describe_notice(top, notice)),
+      notice => say(messages.describe_notice(options.folder.text(), notice)),
     )
     ending == :no_helper_starts
   } catch e {
@@ -181,21 +177,45 @@ fn run_survey(
 
   keep(edit keeper, survey.take_notes(), is_last: true)
   for rule in pool.rehearsal.unused_rules() { say("--stall {rule} matched nothing") }
-  drop(pool)  // Its helpers may have taken every descriptor, and the list needs some.
+  has_broken_down
+}
 
-  notices.flush()
-  findings = Findings.of(survey)
-  is_rehearsal = options.is_rehearsal() or keeper?.was_rehearsal == true
-  text = report.write(top, findings, keeper?.resumed_with, is_rehearsal)
-  tasks.uncanceled(forever, () => io.write_stdout(text)) catch e {
-    // A reader such as `head` has had all of the report that it wants.
-    if e.reason is :closed { _ = write_list(options, list, findings) }
-    fail e
+fn keep(edit keeper: Keeper?, take notes: List<Note>, is_last: Bool) {
+  if edit keeper is some(open) and open.keep(notes, is_last) is some(reason) {
+    say(messages.describe_unkept(open.file, reason))
   }
+}
 
-  if not write_list(options, list, findings) or keeper?.has_failed == true { return :broke_down }
-  if findings.is_complete() { return :complete }
-  if has_broken_down { :broke_down } else { :incomplete }
+// Prints the report, and then writes any list. Returns false if either can't be written.
+fn publish(options: Options, text: Str, findings: Findings, list: ListPlace?) -> Bool {
+  var error: io.Error? = none
+  tasks.uncanceled(forever, () => io.write_stdout(text)) catch e { error = e }
+
+  // A reader such as `head` has had all of the report that it wants.
+  is_printed = error is none or error?.reason == :closed
+  is_listed = is_printed and write_list(options, list, findings)
+  if error is some(e) { say("{e}") }
+  is_listed and error is none
+}
+
+// Returns false if a list was asked for, and can't be written.
+fn write_list(options: Options, list: ListPlace?, findings: Findings) -> Bool {
+  place = list else return true
+  match place {
+    :outside(outside) => {
+      file = ListFile.new(outside, options.record?.path())
+      file.save(findings.gaps) catch e {
+        say(messages.describe_unwritten(file.name, e.reason))
+        return false
+      }
+
+      true
+    }
+    :refused(misplaced) => {
+      say(messages.describe_misplaced(misplaced))
+      false
+    }
+  }
 }
 
 fn run_helper(operand: Str) -> u8 {
