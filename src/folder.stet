@@ -344,8 +344,6 @@ pub fn Folder.failed_to_examine(
 // Whether the whole folder seems dead, so that this entry should be left untried. The entries that
 // stalled still get their retries, and an answer from any of them lets the rest go ahead.
 pub fn Folder.holds_back(self, name: Text, branch_after: BranchLimit) -> Bool {
-  claim if result { @suspects.size >= branch_after and not @suspects.has(name) }
-  claim if @suspects.size <= 1 { not result }
   claim result == (@names_in_run.size >= branch_after and not @suspects.has(name))
 
   @stall_run >= branch_after and not @suspects.has(name)
