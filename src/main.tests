@@ -1,6 +1,5 @@
 // These run the real surveyor and its real helpers on a simulated machine.
 import file_details
-import sim
 import system
 import tasks
 import unix
@@ -8,49 +7,10 @@ import server/scenarios {
   kill, power_loss, read_file_bytes, run_command, set_disk_fault, start_command, write_file,
 }
 import ./model { Few }
-import ./protocol { Message, Progress }
-import ./totals { Facts }
-
-// What happens when a helper asks the system about an entry.
-type Ailment = takes(Duration) | fails_with(system.FsError)
-
-// The disk as the helpers see it. An entry whose name has no ailment is healthy.
-type AgingDisk { ailments: Map<Text, Ailment> }
-
-AgingDisk is FileInfo {
-  forward stat_of, id_of, open_parent, read_folder, read_names, read_link_in, disk_space
-  forward get_attribute, read_attributes, check_access, has_writer_in, real_path_of
-  forward take_cause, forget_causes, are_new_files_private
-
-  fn stat(self, at: system.At, follow: Bool) -> FileInfo.stat {
-    if at is :below(_, name) and @ailments.get(name.utf8_lossy()) is some(ailment) {
-      match ailment {
-        :takes(time) => Sim.block_core(time.ms())
-        :fails_with(reason) => return :failed(reason)
-      }
-    }
-
-    FileInfo.stat(at, follow)
-  }
-}
-
-fn with_tree(ailments: [(Text, Ailment)] = [], scene: fn()) {
-  files: [(Str, [u8])] = [
-    ("top/note", "1"),
-    ("top/photos/a", "22"),
-    ("top/photos/b", "4444"),
-    ("top/photos/c", "88888888"),
-    ("top/old/1999/tax", "sixteen bytes..."),
-  ]
-
-  disk = AgingDisk { ailments: Map.of_pairs(ailments) }
-  scenarios.run(
-    main,
-    autostart: false,
-    files: files,
-    other_programs: _ => with FileInfo = disk { main() },
-    scene,
-  )
+import ./protocol { Message }
+import ./scenes {
+  Ailment, die, expect_list, expect_refused, go_astray, hang, is_looking_up, real_helper,
+  usual_tree, with_files, with_helpers, with_tree,
 }
 
 test "a healthy tree is counted in full" with scenarios {
@@ -173,53 +133,36 @@ test "a missing folder isn't taken for an empty one" with scenarios {
   })
 }
 
-fn fail_to_start(hangs: Bool) -> u8 {
-  if hangs { _ = tasks.sleep(forever) } else { io.print_error("out of luck") }
-  1
-}
-
 test "if no helper starts, the survey says so, and blames nothing on the tree" with scenarios {
   hangs = each(false, true)
-  scenarios.run(main, autostart: false, other_programs: _ => fail_to_start(hangs), () => {
-    began = Clock.monotonic()
-    run = run_command("top --helpers 2 --timeout 1s")
-    expect run.exit_code == 2 and run.stderr.count("a helper didn't start") == 2
-    expect run.stdout.starts_with("Unsurveyed\n  top  whatever wasn't listed in this folder\n")
-    if hangs {
-      expect 30s <= Clock.monotonic() - began < 31s
-    } else {
-      expect run.stderr.contains("a helper says: out of luck")
-    }
-  })
-}
-
-fn is_looking_up() -> Bool { Errand.given() is some(:locate | :probe) }
-
-// Lists two entries, answers for one, and then writes this line.
-fn go_astray(line: Str) -> u8 {
-  if is_looking_up() { return main() }
-
-  a_file = Progress.examined(:facts(Facts { kind: :file }))
-  jobs: List<List<Progress>> = [[:opened, :found(["a", "b"]), :listed, :closed], [:opened, a_file]]
-  io.write_stdout(Message.ready.line())
-  for reports in jobs {
-    _ = io.read_stdin_line(1000)
-    for progress in reports { io.write_stdout(Message.progress(progress).line()) }
-  }
-
-  io.write_stdout(line)
-  _ = tasks.sleep(forever)
-  0
+  with_helpers(
+    () => if hangs { hang() } else { die() },
+    () => {
+      began = Clock.monotonic()
+      run = run_command("top --helpers 2 --timeout 1s")
+      expect run.exit_code == 2 and run.stderr.count("a helper didn't start") == 2
+      expect run.stdout.starts_with("Unsurveyed\n  top  whatever wasn't listed in this folder\n")
+      if hangs {
+        expect 30s <= Clock.monotonic() - began < 31s
+      } else {
+        expect run.stderr.contains("a helper says: out of luck")
+      }
+    },
+  )
 }
 
 test "a survey that a helper's nonsense ends still reports what it found" with scenarios {
   line = each("junk\n", Message.ready.line(), Message.progress(:listed).line())
-  scenarios.run(main, autostart: false, other_programs: _ => go_astray(line), () => {
-    run = run_command("top --helpers 1")
-    expect run.stdout.starts_with("Unsurveyed\n  top  1 listed entry, never tried\n")
-    expect run.stdout.ends_with("Incomplete: 1 entry counted, 1 part unsurveyed.\n")
-    expect run.exit_code == 2 and run.stderr.starts_with("survey: a helper's report makes no sense")
-  })
+  with_helpers(
+    () => go_astray(line),
+    () => {
+      run = run_command("top --helpers 1")
+      expect run.stdout.starts_with("Unsurveyed\n  top  1 listed entry, never tried\n")
+      expect run.stdout.ends_with("Incomplete: 1 entry counted, 1 part unsurveyed.\n")
+      expect run.exit_code == 2
+        and run.stderr.starts_with("survey: a helper's report makes no sense")
+    },
+  )
 }
 
 test "options that are out of range are rejected" with scenarios {
@@ -295,49 +238,70 @@ test "Ctrl-C reports what has been found so far" with scenarios {
   })
 }
 
-fn expect_refused(command: Str, file: Str, words: Str) {
-  before = read_file_bytes(file)
-  run = run_command(command)
-  expect run.exit_code == 2 and run.stdout == "" and run.stderr.contains(words)
-  expect read_file_bytes(file) == before
+const kept_tree: List<(Str, [u8])> = [
+  ("top/a", "abc"),
+  ("top/sub/b", "hello"),
+  ("top/sub/c", "1234567"),
+  ("top/old/x", "eleven char"),
+  ("other/y", "y"),
+]
+
+// What a first run says of that tree, if old won't open and sub/b won't answer.
+const first_kept_report = """
+  Trouble spots
+    top
+      old  opening stalled 2 times; given up
+      sub
+        b  entry stalled 2 times; given up
+
+  Unsurveyed
+    top/old    whatever wasn't listed in this folder
+    top/sub/b  this entry, and anything below it
+
+  Totals
+    files            2
+    folders          2
+    links            0
+    others           0
+    bytes in files  10  10 B
+
+  This was a rehearsal, with helpers told to stall.
+
+  Incomplete: 4 entries counted, 2 parts unsurveyed.
+
+  """
+
+// What a later run says once they both have.
+fn recovered_report(stalls: Int, resumed_with: Int) -> Text {
+  """
+    Trouble spots
+      top
+        old  opening stalled 2 times; recovered
+        sub
+          b  entry stalled {stalls} times; recovered
+
+    Totals
+      files            4
+      folders          2
+      links            0
+      others           0
+      bytes in files  26  26 B
+
+    Resumed with {resumed_with} entries already counted.
+
+    This was a rehearsal, with helpers told to stall.
+
+    Complete: 6 entries counted.
+
+    """
 }
 
 test "a kept survey goes back for only what it missed" with scenarios {
-  files: [(Str, [u8])] = [
-    ("top/a", "abc"),
-    ("top/sub/b", "hello"),
-    ("top/sub/c", "1234567"),
-    ("top/old/x", "eleven char"),
-    ("other/y", "y"),
-  ]
-
-  scenarios.run(main, autostart: false, files: files, other_programs: _ => main(), () => {
+  with_files(kept_tree, () => {
     kept = "top --record top.rec --timeout 500ms"
     first = run_command("{kept} --retries 1 --stall entry=sub/b --stall opening=old")
     expect first.exit_code == 1
-    expect first.stdout == """
-      Trouble spots
-        top
-          old  opening stalled 2 times; given up
-          sub
-            b  entry stalled 2 times; given up
-
-      Unsurveyed
-        top/old    whatever wasn't listed in this folder
-        top/sub/b  this entry, and anything below it
-
-      Totals
-        files            2
-        folders          2
-        links            0
-        others           0
-        bytes in files  10  10 B
-
-      This was a rehearsal, with helpers told to stall.
-
-      Incomplete: 4 entries counted, 2 parts unsurveyed.
-
-      """
+    expect first.stdout == first_kept_report
 
     second =
       run_command("{kept} --retries 0 --stall entry=sub/b --stall entry=a --stall listing=sub")
@@ -371,27 +335,7 @@ test "a kept survey goes back for only what it missed" with scenarios {
 
     third = run_command("top --record top.rec")
     expect third.exit_code == 0
-    expect third.stdout == """
-      Trouble spots
-        top
-          old  opening stalled 2 times; recovered
-          sub
-            b  entry stalled 3 times; recovered
-
-      Totals
-        files            4
-        folders          2
-        links            0
-        others           0
-        bytes in files  26  26 B
-
-      Resumed with 5 entries already counted.
-
-      This was a rehearsal, with helpers told to stall.
-
-      Complete: 6 entries counted.
-
-      """
+    expect third.stdout == recovered_report(stalls: 3, resumed_with: 5)
 
     fourth = run_command("top/ --record ./top.rec --timeout 500ms --stall opening=.")
     expect fourth.exit_code == 0 and fourth.stderr.contains("matched nothing")
@@ -464,11 +408,14 @@ test "a survey whose helpers are all stalled has saved what it found" with scena
 }
 
 test "a survey that breaks down is saved" with scenarios {
-  scenarios.run(main, autostart: false, other_programs: _ => go_astray("junk\n"), () => {
-    command = "top --record kept --helpers 1"
-    expect run_command(command).exit_code == 2
-    expect run_command(command).stdout.contains("Resumed with 1 entry")
-  })
+  with_helpers(
+    () => go_astray("junk\n"),
+    () => {
+      command = "top --record kept --helpers 1"
+      expect run_command(command).exit_code == 2
+      expect run_command(command).stdout.contains("Resumed with 1 entry")
+    },
+  )
 }
 
 test "a record is in use only while its survey runs" with scenarios {
@@ -509,50 +456,15 @@ test "a save that fails midway is announced once, and the survey goes on" with s
   })
 }
 
-fn expect_list(file: Str, paths: [Text]) {
-  expect read_file_bytes(file) == paths.flat_map(path => concat([path, [0]]))
-}
-
 test "the list has what all runs leave unsurveyed, and is empty once that's nothing"
     with scenarios {
-  files: [(Str, [u8])] = [
-    ("top/a", "abc"),
-    ("top/sub/b", "hello"),
-    ("top/sub/c", "1234567"),
-    ("top/old/x", "eleven char"),
-    ("other/y", "y"),
-    ("out/list", "A longer list, from an earlier survey.\n"),
-  ]
-
-  scenarios.run(main, autostart: false, files: files, other_programs: _ => main(), () => {
+  with_files(kept_tree + [("out/list", "A longer list, from an earlier survey.\n")], () => {
     options = "--unsurveyed out/list --record top.rec"
     first = run_command(
       "top {options} --timeout 500ms --retries 1 --stall entry=sub/b --stall opening=old"
     )
     expect first.exit_code == 1
-    expect first.stdout == """
-      Trouble spots
-        top
-          old  opening stalled 2 times; given up
-          sub
-            b  entry stalled 2 times; given up
-
-      Unsurveyed
-        top/old    whatever wasn't listed in this folder
-        top/sub/b  this entry, and anything below it
-
-      Totals
-        files            2
-        folders          2
-        links            0
-        others           0
-        bytes in files  10  10 B
-
-      This was a rehearsal, with helpers told to stall.
-
-      Incomplete: 4 entries counted, 2 parts unsurveyed.
-
-      """
+    expect first.stdout == first_kept_report
 
     expect_refused("other {options}", "out/list", "another folder")
     expect_list("out/list", ["top/old/", "top/sub/b"])
@@ -560,34 +472,14 @@ test "the list has what all runs leave unsurveyed, and is empty once that's noth
 
     last = run_command("top {options}")
     expect last.exit_code == 0
-    expect last.stdout == """
-      Trouble spots
-        top
-          old  opening stalled 2 times; recovered
-          sub
-            b  entry stalled 2 times; recovered
-
-      Totals
-        files            4
-        folders          2
-        links            0
-        others           0
-        bytes in files  26  26 B
-
-      Resumed with 4 entries already counted.
-
-      This was a rehearsal, with helpers told to stall.
-
-      Complete: 6 entries counted.
-
-      """
+    expect last.stdout == recovered_report(stalls: 2, resumed_with: 4)
     expect_list("out/list", [])
   })
 }
 
 test "the list has the top's own listing, and names that the report escapes" with scenarios {
   files: [(Str, [u8])] = [("top/a\nb", "abc"), ("top/c", "hello"), ("out/empty", "")]
-  scenarios.run(main, autostart: false, files: files, other_programs: _ => main(), () => {
+  with_files(files, () => {
     stalls = "--stall listing=. --stall 'entry=a\nb'"
     run = run_command("top/ --unsurveyed out/list --timeout 500ms --retries 0 {stalls}")
     expect run.exit_code == 1
@@ -618,7 +510,7 @@ test "the list has the top's own listing, and names that the report escapes" wit
 
 test "a list that can't be written costs no report" with scenarios {
   files: [(Str, [u8])] = [("top/a", "abc"), ("notes.txt", "Replace the second disk.\n")]
-  scenarios.run(main, autostart: false, files: files, other_programs: _ => main(), () => {
+  with_files(files, () => {
     run = run_command("top --unsurveyed notes.txt/list")
     expect run.exit_code == 2 and run.stderr.contains("can't write")
     expect run.stdout == """
@@ -687,14 +579,17 @@ test "a survey that's killed leaves the old list" with scenarios {
 }
 
 test "a survey that breaks down has its list written" with scenarios {
-  scenarios.run(main, autostart: false, other_programs: _ => go_astray("junk\n"), () => {
-    expect run_command("top --unsurveyed list --helpers 1").exit_code == 2
-    expect_list("list", ["top/b"])
-  })
+  with_helpers(
+    () => go_astray("junk\n"),
+    () => {
+      expect run_command("top --unsurveyed list --helpers 1").exit_code == 2
+      expect_list("list", ["top/b"])
+    },
+  )
 }
 
 test "if no helper starts, the list is written unless it may be in the tree" with scenarios {
-  scenarios.run(main, autostart: false, other_programs: _ => fail_to_start(false), () => {
+  with_helpers(die, () => {
     unplaced = run_command("/here/top --unsurveyed list")
     expect unplaced.exit_code == 2 and unplaced.stderr.contains("can't write")
     expect unplaced.stdout.starts_with("Unsurveyed") and read_file_bytes("list") is none
@@ -763,7 +658,7 @@ test "names that only begin like FOLDER's are outside it" with scenarios {
     ("top.left/note", ""),
   ]
 
-  scenarios.run(main, autostart: false, files: files, other_programs: _ => main(), () => {
+  with_files(files, () => {
     kept = "top --record top.rec --timeout 500ms --retries 0"
     first = run_command("{kept} --unsurveyed top.left/list --stall opening=.")
     expect first.exit_code == 1
@@ -845,17 +740,12 @@ test "names that only begin like FOLDER's are outside it" with scenarios {
 
 // Helpers hang, or die, if they have to find out where one of these paths leads.
 fn with_lost_paths(paths: [Text], hangs: Bool, scene: fn()) {
-  files: [(Str, [u8])] = [("top/a", "abc")]
-  scenarios.run(
-    main,
-    autostart: false,
-    files: files,
-    other_programs: _ => {
-      is_lost = is_looking_up() and Env.args().any(word => paths.has("{word}"))
-      if is_lost { fail_to_start(hangs) } else { main() }
-    },
-    scene,
-  )
+  with_helpers(() => lose_paths(paths, hangs), [("top/a", "abc")], scene)
+}
+
+fn lose_paths(paths: [Text], hangs: Bool) -> u8 {
+  is_lost = is_looking_up() and Env.args().any(word => paths.has("{word}"))
+  if not is_lost { real_helper() } else if hangs { hang() } else { die() }
 }
 
 test "a FILE that hangs is refused after ten seconds, whatever else hangs" with scenarios {
@@ -1002,35 +892,22 @@ fn walk(links: [CrossLink], path: Str, route: [Int], edit loops: List<Text>) -> 
 test "however its folders lead to each other, a survey ends, and names just those that lead back" (
   links: CrossLinks,
 ) with scenarios {
-  files: [(Str, [u8])] = [
-    ("top/note", ""),
-    ("top/photos/a", ""),
-    ("top/photos/b", ""),
-    ("top/photos/c", ""),
-    ("top/old/1999/tax", ""),
-  ]
   disk = DamagedDisk { links }
-  scenarios.run(
-    main,
-    autostart: false,
-    files: files,
-    other_programs: _ => with Disk = disk { main() },
-    () => {
-      for number, link in links {
-        io.make_folders(system.any_path("{real_folders[link.home]}/{number}"))
-      }
+  with_helpers(() => with Disk = disk { real_helper() }, usual_tree, () => {
+    for number, link in links {
+      io.make_folders(system.any_path("{real_folders[link.home]}/{number}"))
+    }
 
-      var loops = List<Text>()
-      entries = walk(links, "top", [0], edit loops)
+    var loops = List<Text>()
+    entries = walk(links, "top", [0], edit loops)
 
-      process = start_command("top --unsurveyed list")
-      expect process.wait_for_exit(10s) == if loops.is_empty() { 0 } else { 1 }
-      expect process.stdout().contains("omplete: {entries} entries counted")
-      expect process.stdout().count("opening failed (it contains itself) 3 times; given up")
-        == loops.size
-      expect_list("list", loops.sorted())
-    },
-  )
+    process = start_command("top --unsurveyed list")
+    expect process.wait_for_exit(10s) == if loops.is_empty() { 0 } else { 1 }
+    expect process.stdout().contains("omplete: {entries} entries counted")
+    expect process.stdout().count("opening failed (it contains itself) 3 times; given up")
+      == loops.size
+    expect_list("list", loops.sorted())
+  })
 }
 
 test "a slow branch whose entries then give errors is given up" with scenarios {
@@ -1041,10 +918,6 @@ test "a slow branch whose entries then give errors is given up" with scenarios {
     expect run.exit_code == 1
     expect run.stdout.contains("slow branch: of 3 entries tried, 3 stalled; given up")
   })
-}
-
-fn with_files(files: [(Str, [u8])], scene: fn()) {
-  scenarios.run(main, autostart: false, files: files, other_programs: _ => main(), scene)
 }
 
 test "a listing, an opening and an entry can each recover in one run" with scenarios {
