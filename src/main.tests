@@ -1,19 +1,19 @@
-// These run the real surveyor and its real helpers on a simulated machine.
+// A plain survey, its options, and the ways that it ends early. scenes/ has the other subjects.
 import file_details
-import system
 import tasks
 import unix
 import server/scenarios {
   kill, power_loss, read_file_bytes, run_command, set_disk_fault, start_command, write_file,
 }
-import ./model { Few }
 import ./protocol { Message }
 import ./scenes {
-  Ailment, die, expect_list, expect_refused, go_astray, hang, is_looking_up, real_helper,
-  usual_tree, with_files, with_helpers, with_tree,
+  die, expect_list, expect_refused, go_astray, hang, is_looking_up, real_helper, with_files,
+  with_helpers, with_tree,
 }
 
-test "a healthy tree is counted in full" with scenarios {
+with scenarios
+
+test "a healthy tree is counted in full" {
   with_tree(() => {
     run = run_command("top --helpers {each(1, 4)}")
     expect run.exit_code == 0 and run.stderr == ""
@@ -31,109 +31,7 @@ test "a healthy tree is counted in full" with scenarios {
   })
 }
 
-test "a folder on which the disk hangs costs only what it holds" with scenarios {
-  with_tree(() => {
-    set_disk_fault(:stalled("top/photos"))
-    run = run_command("top")
-    expect run.exit_code == 1
-    expect run.stderr == "survey: top/photos: opening stalled\n".repeat(3)
-    expect run.stdout == """
-      Trouble spots
-        top
-          photos  opening stalled 3 times; given up
-
-      Unsurveyed
-        top/photos  whatever wasn't listed in this folder
-
-      Totals
-        files            2
-        folders          3
-        links            0
-        others           0
-        bytes in files  17  17 B
-
-      Incomplete: 5 entries counted, 1 part unsurveyed.
-
-      """
-  })
-}
-
-test "the surveyor doesn't hang even if the whole tree does" with scenarios {
-  with_tree(() => {
-    set_disk_fault(:stalled("top"))
-    began = Clock.monotonic()
-    run = run_command("top --timeout 2s --retries 1")
-    expect 4s <= Clock.monotonic() - began < 5s
-    expect run.exit_code == 1 and run.stdout.contains("top  opening stalled 2 times; given up")
-  })
-}
-
-test "a slow helper that keeps reporting is left alone, however long its job" with scenarios {
-  slow = Ailment.takes(9500ms)
-  with_tree([("a", slow), ("b", slow), ("c", slow)], () => {
-    began = Clock.monotonic()
-    run = run_command("top --timeout 10s --retries 0 --helpers {each(1, 4)}")
-    expect Clock.monotonic() - began > 28s
-    expect run.exit_code == 0 and run.stderr == "" and run.stdout.starts_with("Totals")
-  })
-}
-
-test "a helper that has long been idle gets the whole timeout for its next job" with scenarios {
-  slow = Ailment.takes(9500ms)
-  with_tree([("note", slow), ("photos", slow), ("old", slow), ("a", slow), ("1999", slow)], () => {
-    run = run_command("top --timeout 10s --retries 0")
-    expect run.exit_code == 0 and run.stderr == ""
-  })
-}
-
-test "among slow entries, only the one that outlasts the timeout is blamed" with scenarios {
-  culprit = each("a", "b", "c")
-  ailments: List<(Text, Ailment)> =
-    ["a", "b", "c"].map(name => (name, :takes(if name == culprit { 11500ms } else { 9500ms })))
-  with_tree(ailments, () => {
-    run = run_command("top --timeout 10s")
-    expect run.stderr == "survey: top/photos/{culprit}: entry stalled\n".repeat(3)
-    expect run.stdout.ends_with("Incomplete: 7 entries counted, 1 part unsurveyed.\n")
-  })
-}
-
-test "an entry that answers with an error is named, and not counted or retried" with scenarios {
-  with_tree([("b", :fails_with(:denied)), ("old", :fails_with(:denied))], () => {
-    run = run_command("top")
-    expect run.exit_code == 1 and run.stderr == ""
-    expect run.stdout == """
-      Trouble spots
-        top
-          old     entry failed (access is denied); given up
-          photos
-            b     entry failed (access is denied); given up
-
-      Unsurveyed
-        top/old       this entry, and anything below it
-        top/photos/b  this entry, and anything below it
-
-      Totals
-        files            3
-        folders          1
-        links            0
-        others           0
-        bytes in files  11  11 B
-
-      Incomplete: 4 entries counted, 2 parts unsurveyed.
-
-      """
-  })
-}
-
-test "a missing folder isn't taken for an empty one" with scenarios {
-  with_tree(() => {
-    run = run_command("nowhere")
-    expect run.exit_code == 1
-    expect run.stdout.contains("nowhere  opening failed (no such file or directory)")
-  })
-}
-
-test "if no helper starts, the survey says so, and blames nothing on the tree" with scenarios {
+test "if no helper starts, the survey says so, and blames nothing on the tree" {
   hangs = each(false, true)
   with_helpers(
     () => if hangs { hang() } else { die() },
@@ -151,7 +49,7 @@ test "if no helper starts, the survey says so, and blames nothing on the tree" w
   )
 }
 
-test "a survey that a helper's nonsense ends still reports what it found" with scenarios {
+test "a survey that a helper's nonsense ends still reports what it found" {
   line = each("junk\n", Message.ready.line(), Message.progress(:listed).line())
   with_helpers(
     () => go_astray(line),
@@ -165,7 +63,7 @@ test "a survey that a helper's nonsense ends still reports what it found" with s
   )
 }
 
-test "options that are out of range are rejected" with scenarios {
+test "options that are out of range are rejected" {
   with_tree(() => {
     for option in ["--helpers 0", "--timeout 0s", "--retries=-1"] {
       expect run_command("top {option}").exit_code == 2
@@ -173,7 +71,7 @@ test "options that are out of range are rejected" with scenarios {
   })
 }
 
-test "a helper that no survey started does nothing" with scenarios {
+test "a helper that no survey started does nothing" {
   with_tree(() => {
     run = run_command("--as-helper top")
     expect run.exit_code == 2 and run.stdout == ""
@@ -181,53 +79,7 @@ test "a helper that no survey started does nothing" with scenarios {
   })
 }
 
-test "a stalled entry costs only itself, wherever it's listed" with scenarios {
-  with_tree(() => {
-    (name, bytes_left) = each(("a", 29), ("b", 27), ("c", 23))
-    run = run_command("top --stall entry=photos/{name} --retries {each(0, 2)} --branch-after 2")
-    expect run.exit_code == 1
-    expect run.stdout.contains(
-      "Unsurveyed\n  top/photos/{name}  this entry, and anything below it\n\n"
-    )
-    expect run.stdout.contains("{bytes_left} B\n\nThis was a rehearsal")
-  })
-}
-
-test "a stall that passes in time for the last retry costs nothing" with scenarios {
-  with_tree(() => {
-    kind = each("entry", "opening", "listing")
-    run = run_command("top --stall {kind}:2=photos")
-    expect run.exit_code == 0 and run.stdout.contains("photos  {kind} stalled 2 times; recovered")
-    expect run.stdout.contains("31 B") and run.stdout.ends_with("Complete: 8 entries counted.\n")
-  })
-}
-
-test "a slow branch is given up, and named" with scenarios {
-  with_tree(() => {
-    run = run_command("top --stall branch=photos --branch-after 2 --helpers 1")
-    expect run.stdout.contains("photos  slow branch: of 2 entries tried, 2 stalled; given up")
-    expect run.stdout.contains("top/photos    1 listed entry, never tried")
-  })
-}
-
-test "a rule that matches nothing is pointed out" with scenarios {
-  with_tree(() => {
-    expect run_command("top --stall entry=fotos").stderr
-      == "survey: --stall entry=fotos matched nothing\n"
-  })
-}
-
-test "rules that overlap don't add up, and none is said to match nothing" with scenarios {
-  with_tree(() => {
-    passing = run_command("top --stall entry:1=photos/b --stall branch:2=photos")
-    expect passing.exit_code == 0 and not passing.stdout.contains("3 times")
-
-    lasting = run_command("top --stall branch=photos --stall entry=photos/b")
-    expect lasting.exit_code == 1 and not lasting.stderr.contains("matched nothing")
-  })
-}
-
-test "Ctrl-C reports what has been found so far" with scenarios {
+test "Ctrl-C reports what has been found so far" {
   with_tree(() => {
     process = start_command("top --stall entry=photos")
     _ = tasks.sleep(15s)
@@ -296,7 +148,7 @@ fn recovered_report(stalls: Int, resumed_with: Int) -> Text {
     """
 }
 
-test "a kept survey goes back for only what it missed" with scenarios {
+test "a kept survey goes back for only what it missed" {
   with_files(kept_tree, () => {
     kept = "top --record top.rec --timeout 500ms"
     first = run_command("{kept} --retries 1 --stall entry=sub/b --stall opening=old")
@@ -343,7 +195,7 @@ test "a kept survey goes back for only what it missed" with scenarios {
   })
 }
 
-test "a file that can't be the record is refused, and left as it was" with scenarios {
+test "a file that can't be the record is refused, and left as it was" {
   with_tree(() => {
     write_file("notes.txt", "Replace the second disk.\n")
     expect_refused("top --record notes.txt", "notes.txt", "not a survey record")
@@ -356,7 +208,7 @@ test "a file that can't be the record is refused, and left as it was" with scena
   })
 }
 
-test "three runs try all six entries of a dead folder" with scenarios {
+test "three runs try all six entries of a dead folder" {
   with_tree(() => {
     for name in ["d", "e", "f"] { write_file("top/photos/{name}", "") }
     for tried in [2, 4, 6] {
@@ -366,7 +218,7 @@ test "three runs try all six entries of a dead folder" with scenarios {
   })
 }
 
-test "an error is asked about again in each run, and adds up" with scenarios {
+test "an error is asked about again in each run, and adds up" {
   with_tree([("b", :fails_with(:denied))], () => {
     _ = run_command("top --record kept")
     run = run_command("top --record kept")
@@ -375,7 +227,7 @@ test "an error is asked about again in each run, and adds up" with scenarios {
   })
 }
 
-test "what was counted or listed stays so, even if it has changed" with scenarios {
+test "what was counted or listed stays so, even if it has changed" {
   with_tree(() => {
     _ = run_command("top/old --record kept --stall entry=1999/tax")
     write_file("top/old/new", "unseen")
@@ -387,7 +239,7 @@ test "what was counted or listed stays so, even if it has changed" with scenario
 
 type Stop = interrupt | kill | power_cut
 
-test "a survey whose helpers are all stalled has saved what it found" with scenarios {
+test "a survey whose helpers are all stalled has saved what it found" {
   with_tree(() => {
     process = start_command("top --record kept --timeout 1h --stall opening=photos")
     stop = each(Stop.all)
@@ -407,7 +259,7 @@ test "a survey whose helpers are all stalled has saved what it found" with scena
   })
 }
 
-test "a survey that breaks down is saved" with scenarios {
+test "a survey that breaks down is saved" {
   with_helpers(
     () => go_astray("junk\n"),
     () => {
@@ -418,7 +270,7 @@ test "a survey that breaks down is saved" with scenarios {
   )
 }
 
-test "a record is in use only while its survey runs" with scenarios {
+test "a record is in use only while its survey runs" {
   with_tree(() => {
     process = start_command("top --record kept --stall entry=note")
     _ = tasks.sleep(5s)
@@ -427,7 +279,7 @@ test "a record is in use only while its survey runs" with scenarios {
   })
 }
 
-test "of surveys that start on one new record together, just one goes ahead" with scenarios {
+test "of surveys that start on one new record together, just one goes ahead" {
   with_tree(() => {
     runs = simulate(only: [], () => {
       tasks.map_index(
@@ -441,7 +293,7 @@ test "of surveys that start on one new record together, just one goes ahead" wit
   })
 }
 
-test "a save that fails midway is announced once, and the survey goes on" with scenarios {
+test "a save that fails midway is announced once, and the survey goes on" {
   with_tree(() => {
     process = start_command("top --record kept --stall opening:2=photos")
     _ = tasks.sleep(5s)
@@ -456,8 +308,7 @@ test "a save that fails midway is announced once, and the survey goes on" with s
   })
 }
 
-test "the list has what all runs leave unsurveyed, and is empty once that's nothing"
-    with scenarios {
+test "the list has what all runs leave unsurveyed, and is empty once that's nothing" {
   with_files(kept_tree + [("out/list", "A longer list, from an earlier survey.\n")], () => {
     options = "--unsurveyed out/list --record top.rec"
     first = run_command(
@@ -477,7 +328,7 @@ test "the list has what all runs leave unsurveyed, and is empty once that's noth
   })
 }
 
-test "the list has the top's own listing, and names that the report escapes" with scenarios {
+test "the list has the top's own listing, and names that the report escapes" {
   files: [(Str, [u8])] = [("top/a\nb", "abc"), ("top/c", "hello"), ("out/empty", "")]
   with_files(files, () => {
     stalls = "--stall listing=. --stall 'entry=a\nb'"
@@ -508,7 +359,7 @@ test "the list has the top's own listing, and names that the report escapes" wit
   })
 }
 
-test "a list that can't be written costs no report" with scenarios {
+test "a list that can't be written costs no report" {
   files: [(Str, [u8])] = [("top/a", "abc"), ("notes.txt", "Replace the second disk.\n")]
   with_files(files, () => {
     run = run_command("top --unsurveyed notes.txt/list")
@@ -527,7 +378,7 @@ test "a list that can't be written costs no report" with scenarios {
   })
 }
 
-test "the list has all six entries of a dead folder, though only two were tried" with scenarios {
+test "the list has all six entries of a dead folder, though only two were tried" {
   with_tree(() => {
     for name in ["d", "e", "f"] { write_file("top/photos/{name}", "") }
     run = run_command("top --unsurveyed list --stall branch=photos --branch-after 2 --helpers 1")
@@ -536,7 +387,7 @@ test "the list has all six entries of a dead folder, though only two were tried"
   })
 }
 
-test "a list in the tree is refused before the record is started" with scenarios {
+test "a list in the tree is refused before the record is started" {
   with_tree(() => {
     file = each("top/list", "top/note", "/here/top/list", "../here/top/list", "./out/../top/old/a")
     expect_refused("top --record kept --unsurveyed {file}", file, "can't write")
@@ -545,7 +396,7 @@ test "a list in the tree is refused before the record is started" with scenarios
   })
 }
 
-test "the list is never written over the record" with scenarios {
+test "the list is never written over the record" {
   with_tree(() => {
     run = run_command("top --record kept --unsurveyed {each("kept", "./kept")} --stall entry=old")
     expect run.exit_code == 2 and run.stderr.contains("can't write")
@@ -554,7 +405,7 @@ test "the list is never written over the record" with scenarios {
   })
 }
 
-test "a signal still has the list written, and ends the run even if that fails" with scenarios {
+test "a signal still has the list written, and ends the run even if that fails" {
   with_tree(() => {
     (file, (signal, exit_code)) =
       (each("list", "no/list"), each((unix.SignalKind.int, 130), (:term, 143)))
@@ -568,7 +419,7 @@ test "a signal still has the list written, and ends the run even if that fails" 
   })
 }
 
-test "a survey that's killed leaves the old list" with scenarios {
+test "a survey that's killed leaves the old list" {
   with_tree(() => {
     write_file("list", "old\u{0}")
     _ = start_command("top --unsurveyed list --stall entry=photos")
@@ -578,7 +429,7 @@ test "a survey that's killed leaves the old list" with scenarios {
   })
 }
 
-test "a survey that breaks down has its list written" with scenarios {
+test "a survey that breaks down has its list written" {
   with_helpers(
     () => go_astray("junk\n"),
     () => {
@@ -588,7 +439,7 @@ test "a survey that breaks down has its list written" with scenarios {
   )
 }
 
-test "if no helper starts, the list is written unless it may be in the tree" with scenarios {
+test "if no helper starts, the list is written unless it may be in the tree" {
   with_helpers(die, () => {
     unplaced = run_command("/here/top --unsurveyed list")
     expect unplaced.exit_code == 2 and unplaced.stderr.contains("can't write")
@@ -599,7 +450,7 @@ test "if no helper starts, the list is written unless it may be in the tree" wit
   })
 }
 
-test "the list is written even if the whole tree hangs" with scenarios {
+test "the list is written even if the whole tree hangs" {
   with_tree(() => {
     set_disk_fault(:stalled("top"))
     expect run_command("top --unsurveyed list").exit_code == 1
@@ -610,7 +461,7 @@ test "the list is written even if the whole tree hangs" with scenarios {
   })
 }
 
-test "a disk that's full or failing leaves the old list" with scenarios {
+test "a disk that's full or failing leaves the old list" {
   with_tree(() => {
     write_file("list", "old\u{0}")
     set_disk_fault(each(scenarios.DiskFault.full, :error))
@@ -621,7 +472,7 @@ test "a disk that's full or failing leaves the old list" with scenarios {
   })
 }
 
-test "surveys that share a list leave the whole of one's" with scenarios {
+test "surveys that share a list leave the whole of one's" {
   with_tree(() => {
     folders = ["top/old", "top/photos"]
     runs = simulate(only: [], () => {
@@ -635,7 +486,7 @@ test "surveys that share a list leave the whole of one's" with scenarios {
   })
 }
 
-test "a link doesn't let the record or the list be written in the tree" with scenarios {
+test "a link doesn't let the record or the list be written in the tree" {
   with_tree(() => {
     file_details.make_symlink("top/note", "to-note")
     file_details.make_symlink("top/new", "to-new")
@@ -650,7 +501,7 @@ test "a link doesn't let the record or the list be written in the tree" with sce
   })
 }
 
-test "names that only begin like FOLDER's are outside it" with scenarios {
+test "names that only begin like FOLDER's are outside it" {
   files: [(Str, [u8])] = [
     ("top/top/top/a", "abc"),
     ("top/old/x", "hello"),
@@ -748,7 +599,7 @@ fn lose_paths(paths: [Text], hangs: Bool) -> u8 {
   if not is_lost { real_helper() } else if hangs { hang() } else { die() }
 }
 
-test "a FILE that hangs is refused after ten seconds, whatever else hangs" with scenarios {
+test "a FILE that hangs is refused after ten seconds, whatever else hangs" {
   hung = each(List<Text>.filled(1, "new"), ["new", "top"], ["new", "top", "."])
   with_lost_paths(hung, hangs: true, () => {
     (option, words) = each(("--record", "can't keep"), ("--unsurveyed", "can't write"))
@@ -758,7 +609,7 @@ test "a FILE that hangs is refused after ten seconds, whatever else hangs" with 
   })
 }
 
-test "a FOLDER that can't be looked up goes by its spelling" with scenarios {
+test "a FOLDER that can't be looked up goes by its spelling" {
   with_lost_paths(["top"], hangs: each(false, true), () => {
     expect run_command("top --record kept --unsurveyed list").exit_code == 0
     expect_list("list", [])
@@ -772,7 +623,7 @@ test "a FOLDER that can't be looked up goes by its spelling" with scenarios {
   })
 }
 
-test "a FILE whose helper dies goes by its spelling" with scenarios {
+test "a FILE whose helper dies goes by its spelling" {
   with_lost_paths(["top/new", "new"], hangs: false, () => {
     file_details.make_symlink("top", "to-top")
     option = each("--record", "--unsurveyed")
@@ -781,7 +632,7 @@ test "a FILE whose helper dies goes by its spelling" with scenarios {
   })
 }
 
-test "a disk that has dropped off isn't complete, and is surveyed once it's back" with scenarios {
+test "a disk that has dropped off isn't complete, and is surveyed once it's back" {
   with_tree(() => {
     kept = "top --record kept --unsurveyed list --timeout 200ms"
     expect run_command("{kept} --stall opening=.").exit_code == 1
@@ -800,7 +651,7 @@ test "a disk that has dropped off isn't complete, and is surveyed once it's back
   })
 }
 
-test "a resumed listing of FOLDER needs names, though they needn't be new" with scenarios {
+test "a resumed listing of FOLDER needs names, though they needn't be new" {
   with_tree(() => {
     expect run_command("top --record kept --stall listing=. --retries 0").exit_code == 1
     io.rename("top", "disk")
@@ -812,7 +663,7 @@ test "a resumed listing of FOLDER needs names, though they needn't be new" with 
   })
 }
 
-test "a first run's empty FOLDER is complete, and so is any run's empty subfolder" with scenarios {
+test "a first run's empty FOLDER is complete, and so is any run's empty subfolder" {
   with_tree(() => {
     io.make_folders("top/bare")
     for _ in 0..2 {
@@ -824,7 +675,7 @@ test "a first run's empty FOLDER is complete, and so is any run's empty subfolde
   })
 }
 
-test "a signal doesn't wait for a lookup that hangs, or let a link through" with scenarios {
+test "a signal doesn't wait for a lookup that hangs, or let a link through" {
   with_lost_paths(["top"], hangs: true, () => {
     file_details.make_symlink("top/a", "to-a")
     file = each("list", "to-a")
@@ -841,76 +692,7 @@ test "a signal doesn't wait for a lookup that hangs, or let a link through" with
   })
 }
 
-const real_folders: List<Text> = ["top", "top/photos", "top/old", "top/old/1999"]
-
-// An extra subfolder of one real folder, which opens as another.
-data CrossLink { home: Few, target: Few }
-type CrossLinks = List<CrossLink> where it.size <= 3
-
-// Its cross-links are named by their positions.
-type DamagedDisk { links: List<CrossLink> }
-
-DamagedDisk is Disk {
-  forward open_like, open_to_change, open_above, save_target, draft, draft_in_turn, draft_like
-  forward create_to_replace, publish, copy_range, read_at, read_at_yielding, write_at, sync
-  forward sync_yielding, resize, reserve, truncate_and_reopen, size, stat_file, lock, is_locked
-  forward sync_parent, unlink, keep_open, free_space, close, real_path
-
-  fn open(self, at: system.At, mode: system.OpenMode, access: system.FileAccess) -> Disk.open {
-    if at is :below(_, name)
-        and name.trim_end_chars("/").to_int() is some(number)
-        and @links.get(number) is some(link) {
-      return Disk.open(:path(system.any_path(real_folders[link.target])), mode, access)
-    }
-
-    Disk.open(at, mode, access)
-  }
-}
-
-// Walks down from the last folder of `route`, which is reached by `path`. Returns how many entries
-// there are, and notes each path that leads back to a folder on its own route.
-fn walk(links: [CrossLink], path: Str, route: [Int], edit loops: List<Text>) -> Int {
-  at = route[route.size - 1]
-  real: List<List<(Text, Int)>> = [[("photos", 1), ("old", 2)], [], [("1999", 3)], []]
-  var subfolders = copy real[at], entries = [1, 3, 0, 1][at]
-  for number, link in links {
-    if link.home == at { subfolders.push(("{number}", link.target)) }
-  }
-
-  for (name, below) in subfolders {
-    entries += 1
-    if route.has(below) {
-      loops.push("{path}/{name}/")
-    } else {
-      entries += walk(links, "{path}/{name}", copy route + [below], edit loops)
-    }
-  }
-
-  entries
-}
-
-test "however its folders lead to each other, a survey ends, and names just those that lead back" (
-  links: CrossLinks,
-) with scenarios {
-  disk = DamagedDisk { links }
-  with_helpers(() => with Disk = disk { real_helper() }, usual_tree, () => {
-    for number, link in links {
-      io.make_folders(system.any_path("{real_folders[link.home]}/{number}"))
-    }
-
-    var loops = List<Text>()
-    entries = walk(links, "top", [0], edit loops)
-
-    process = start_command("top --unsurveyed list")
-    expect process.wait_for_exit(10s) == if loops.is_empty() { 0 } else { 1 }
-    expect process.stdout().contains("omplete: {entries} entries counted")
-    expect process.stdout().count("opening failed (it contains itself) 3 times; given up")
-      == loops.size
-    expect_list("list", loops.sorted())
-  })
-}
-
-test "a slow branch whose entries then give errors is given up" with scenarios {
+test "a slow branch whose entries then give errors is given up" {
   with_tree(() => {
     expect run_command("top --record kept --timeout 200ms --stall branch=photos").exit_code == 1
     for name in ["a", "b", "c"][..each(1..=3)] { io.remove("top/photos/{name}") }
@@ -920,99 +702,7 @@ test "a slow branch whose entries then give errors is given up" with scenarios {
   })
 }
 
-test "a listing, an opening and an entry can each recover in one run" with scenarios {
-  with_files(
-    [("top/photos/a", "abc"), ("top/photos/b", "hello"), ("top/mail/inbox", "1234567")],
-    () => {
-      stalls = "--stall listing:1=mail --stall opening:1=photos --stall entry:2=photos/b"
-      run = run_command("top --timeout 500ms {stalls}")
-      expect run.exit_code == 0
-      expect run.stdout == """
-        Trouble spots
-          top
-            mail    listing stalled; recovered
-            photos  opening stalled; recovered
-              b     entry stalled 2 times; recovered
-
-        Totals
-          files            3
-          folders          2
-          links            0
-          others           0
-          bytes in files  15  15 B
-
-        This was a rehearsal, with helpers told to stall.
-
-        Complete: 5 entries counted.
-
-        """
-    },
-  )
-}
-
-test "a slow branch is given up if one of its entries is, though another recovers" with scenarios {
-  with_files([("top/old/x", "abc"), ("top/old/y", "hello")], () => {
-    stalls = "--stall branch:1=old --stall entry:1=old/x --stall entry:2=old/y"
-    run = run_command("top --timeout 500ms --retries 1 {stalls}")
-    expect run.exit_code == 1
-    expect run.stdout == """
-      Trouble spots
-        top
-          old  slow branch: of 2 entries tried, 2 stalled; given up
-            x  entry stalled; recovered
-            y  entry stalled 2 times; given up
-
-      Unsurveyed
-        top/old/y  this entry, and anything below it
-
-      Totals
-        files           1
-        folders         1
-        links           0
-        others          0
-        bytes in files  3  3 B
-
-      This was a rehearsal, with helpers told to stall.
-
-      Incomplete: 2 entries counted, 1 part unsurveyed.
-
-      """
-  })
-}
-
-test "a missing folder is retried, and then reported and listed" with scenarios {
-  with_tree(() => {
-    run = run_command("nowhere --retries 1 --unsurveyed list")
-    expect run.exit_code == 1
-    expect run.stdout == """
-      Trouble spots
-        nowhere  opening failed (no such file or directory) 2 times; given up
-
-      Unsurveyed
-        nowhere  whatever wasn't listed in this folder
-
-      Totals
-        files           0
-        folders         0
-        links           0
-        others          0
-        bytes in files  0  0 B
-
-      Incomplete: 0 entries counted, 1 part unsurveyed.
-
-      """
-    expect_list("list", ["nowhere/"])
-  })
-}
-
-test "a rule that leads out of FOLDER is rejected" with scenarios {
-  with_tree(() => {
-    run = run_command("top --stall entry=../a")
-    expect run.exit_code == 2 and run.stdout == "" and run.stderr.contains("KIND=PATH")
-  })
-}
-
-test "a record may be reached through FOLDER, and is still known from the list" with scenarios {
+test "a record may be reached through FOLDER, and is still known from the list" {
   with_files([("top/a", "abc"), ("top/sub/b", "hello")], () => {
     first = run_command("top --record top/../kept --unsurveyed kept")
     expect first.exit_code == 2 and first.stderr.contains("can't write")
@@ -1035,37 +725,9 @@ test "a record may be reached through FOLDER, and is still known from the list" 
   })
 }
 
-test "a backslash in a name is escaped in the report" with scenarios {
-  with_files([(`top/a\b`, "abc"), ("top/c", "hello")], () => {
-    run = run_command(`top --timeout 500ms --retries 0 --stall 'entry=a\b'`)
-    expect run.exit_code == 1
-    expect run.stdout == """
-      Trouble spots
-        top
-          a\\x5cb  entry stalled; given up
-
-      Unsurveyed
-        top/a\\x5cb  this entry, and anything below it
-
-      Totals
-        files           1
-        folders         0
-        links           0
-        others          0
-        bytes in files  5  5 B
-
-      This was a rehearsal, with helpers told to stall.
-
-      Incomplete: 1 entry counted, 1 part unsurveyed.
-
-      """
-  })
-}
-
 const lost_working_folder = "no helper could find the working folder"
 
-test "without the working folder, a record is refused unless both paths are absolute"
-    with scenarios {
+test "without the working folder, a record is refused unless both paths are absolute" {
   with_lost_paths(["."], hangs: each(false, true), () => {
     (top, file) = each(("top", "kept"), ("/here/top", "kept"), ("top", "/here/kept"))
     message = "survey: can't keep the survey in {file}: {lost_working_folder}\n"
@@ -1074,8 +736,7 @@ test "without the working folder, a record is refused unless both paths are abso
   })
 }
 
-test "a list that can't be placed without the working folder is refused after the report"
-    with scenarios {
+test "a list that can't be placed without the working folder is refused after the report" {
   (top, file, hangs) = each(
     ("top", "/here/list", true),
     ("top", "/here/list", false),
@@ -1091,8 +752,7 @@ test "a list that can't be placed without the working folder is refused after th
   })
 }
 
-test "a relative list is refused before an absolute record if the working folder hangs"
-    with scenarios {
+test "a relative list is refused before an absolute record if the working folder hangs" {
   with_lost_paths(["."], hangs: true, () => {
     message = "survey: can't write what's unsurveyed to list: {lost_working_folder}\n"
     expect_refused(
@@ -1103,7 +763,7 @@ test "a relative list is refused before an absolute record if the working folder
   })
 }
 
-test "a list in the tree is refused before a record that lacks the working folder" with scenarios {
+test "a list in the tree is refused before a record that lacks the working folder" {
   with_lost_paths(["."], hangs: false, () => {
     file_details.make_symlink("top/a", "to-a")
     expect_refused("/here/top --record kept --unsurveyed /here/to-a", "top/a", "inside")
