@@ -1,30 +1,13 @@
 #!/usr/bin/env python3
 """Has the built program list what's unsurveyed in real trees."""
 import os
-import resource
 import signal
 import subprocess
 from pathlib import Path
 
+from surveyor import finish, start
+
 STALL_SUB = ["--timeout=2s", "--retries=0", "--stall=opening=sub"]
-
-
-def start(*arguments, limits=None, stdout=subprocess.PIPE, **settings):
-    def set_limits():
-        for kind, most in (limits or {}).items():
-            resource.setrlimit(kind, (most, most))
-
-    command = [os.environ["PROGRAM"], *arguments]
-    return subprocess.Popen(command, stdout=stdout, stderr=subprocess.PIPE, preexec_fn=set_limits, **settings)
-
-
-def finish(surveyor, exit_code, *phrases):
-    try:
-        output = b"".join(filter(None, surveyor.communicate(timeout=120))).decode()
-    finally:
-        surveyor.kill()
-    assert surveyor.returncode == exit_code, (surveyor.returncode, output)
-    assert all(phrase in output for phrase in phrases), output
 
 
 def expect_list(paths):
@@ -48,7 +31,7 @@ def any_name_is_listed_exactly():
 def a_list_that_does_not_fit_leaves_the_old_one():
     Path("list").write_bytes(b"old\0")
     before = sorted(os.listdir())
-    surveyor = start("top", "--unsurveyed=list", *STALL_SUB, limits={resource.RLIMIT_FSIZE: 5})
+    surveyor = start("top", "--unsurveyed=list", *STALL_SUB, file_size=5)
     finish(surveyor, 2, "can't write", "Incomplete")
     expect_list([b"old"])
     assert sorted(os.listdir()) == before
@@ -101,7 +84,7 @@ def a_dead_folder_of_a_million_entries_is_listed_after_a_signal():
 
     # The listing's helper is the only one, so it's over before the first stall.
     surveyor = start("large", "--unsurveyed=list", "--helpers=1", "--timeout=5s", "--stall=branch=.")
-    assert b"entry stalled" in surveyor.stderr.readline()
+    assert "entry stalled" in surveyor.stderr.readline()
     surveyor.terminate()
     finish(surveyor, -signal.SIGTERM, "listed entries, never tried")
     expect_list(paths)
@@ -110,8 +93,7 @@ def a_dead_folder_of_a_million_entries_is_listed_after_a_signal():
 def the_helpers_leave_descriptors_for_the_list():
     for descriptors in range(24, 28):
         Path("list").write_bytes(b"old\0")
-        limits = {resource.RLIMIT_NOFILE: descriptors}
-        finish(start("top", "--unsurveyed=list", "--helpers=20", *STALL_SUB, limits=limits), 1, "didn't start")
+        finish(start("top", "--unsurveyed=list", "--helpers=20", *STALL_SUB, descriptors=descriptors), 1, "didn't start")
         expect_list([b"top/sub/"])
 
 

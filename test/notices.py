@@ -6,11 +6,12 @@ import pty
 import resource
 import signal
 import socket
-import subprocess
 import termios
 import time
 from concurrent.futures import ThreadPoolExecutor
 from pathlib import Path
+
+from surveyor import finish, start
 
 STALL_FOR_LONG = ["--timeout=200ms", "--stall=entry=d1/f1", "--retries=1000"]
 STALL_BRIEFLY = ["--timeout=2s", "--stall=entry=d1/f1", "--retries=1"]
@@ -56,25 +57,16 @@ class PausedTerminal(Stream):
         return super().read_to_end()
 
 
-def start(name, *options, stderr, stdout=subprocess.PIPE):
-    command = [os.environ["PROGRAM"], "top", f"--record={name}.rec", f"--unsurveyed={name}.left", *options]
-    return subprocess.Popen(command, stdout=stdout, stderr=stderr, text=True)
-
-
-def finish(surveyor, within):
-    try:
-        return surveyor.communicate(timeout=within)[0], surveyor.returncode
-    finally:
-        surveyor.kill()
+def start_kept(name, *options, **streams):
+    return start("top", f"--record={name}.rec", f"--unsurveyed={name}.left", *options, **streams)
 
 
 def expect_saved(name):
-    report, exit_code = finish(start(name, stderr=None), within=60)
-    assert exit_code == 0 and "Resumed with 5,099 entries" in report, (name, report)
+    finish(start_kept(name, stderr=None), 0, "Resumed with 5,099 entries", within=60)
 
 
 def a_kill_loses_nothing_that_was_found_in_good_time(name, stream):
-    surveyor = start(name, *STALL_FOR_LONG, stderr=stream.writer)
+    surveyor = start_kept(name, *STALL_FOR_LONG, stderr=stream.writer)
     time.sleep(12)
     surveyor.kill()
     surveyor.communicate()
@@ -82,38 +74,37 @@ def a_kill_loses_nothing_that_was_found_in_good_time(name, stream):
 
 
 def sigterm_saves_reports_lists_and_ends(name, stream):
-    surveyor = start(name, *STALL_FOR_LONG, stderr=stream.writer)
+    surveyor = start_kept(name, *STALL_FOR_LONG, stderr=stream.writer)
     time.sleep(12)
     surveyor.terminate()
-    report, exit_code = finish(surveyor, within=10)
-    assert exit_code == -signal.SIGTERM and "Incomplete: 5,099 entries counted" in report, (name, report)
+    finish(surveyor, -signal.SIGTERM, "Incomplete: 5,099 entries counted", within=10)
     assert Path(f"{name}.left").read_bytes() == b"top/d1/f1\0"
     expect_saved(name)
 
 
 def a_survey_ends_by_itself(name, stream):
-    report, exit_code = finish(start(name, *STALL_BRIEFLY, stderr=stream.writer), within=60)
-    assert exit_code == 1 and "Incomplete: 5,099 entries counted" in report, (name, report)
+    surveyor = start_kept(name, *STALL_BRIEFLY, stderr=stream.writer)
+    finish(surveyor, 1, "Incomplete: 5,099 entries counted", within=60)
     assert os.get_blocking(stream.writer)
 
 
 def a_reader_who_comes_back_gets_every_notice(name, stream):
-    surveyor = start(name, *STALL_BRIEFLY, "--retries=5", stderr=stream.writer)
+    surveyor = start_kept(name, *STALL_BRIEFLY, "--retries=5", stderr=stream.writer)
     time.sleep(6)
     assert stream.read_to_end() == NOTICE * 6, name
-    assert finish(surveyor, within=10)[1] == 1
+    finish(surveyor, 1, within=10)
 
 
 def notices_come_before_the_report_on_a_stream_that_has_both(name, stream):
-    surveyor = start(name, *STALL_BRIEFLY, stderr=stream.writer, stdout=stream.writer)
+    surveyor = start_kept(name, *STALL_BRIEFLY, stderr=stream.writer, stdout=stream.writer)
     time.sleep(12)
     output = stream.read_to_end()
     assert output.startswith(NOTICE * 2 + "Trouble spots\n") and output.endswith("unsurveyed.\n"), (name, output)
-    assert finish(surveyor, within=10)[1] == 1
+    finish(surveyor, 1, within=10)
 
 
 def a_save_that_fails_holds_nothing_up(name, stream):
-    surveyor = start(name, *STALL_FOR_LONG, stderr=stream.writer)
+    surveyor = start_kept(name, *STALL_FOR_LONG, stderr=stream.writer)
     while not os.path.exists(f"{name}.rec") or os.path.getsize(f"{name}.rec") < 10_000:
         time.sleep(0.1)
     resource.prlimit(surveyor.pid, resource.RLIMIT_FSIZE, (1000, resource.RLIM_INFINITY))
@@ -123,8 +114,8 @@ def a_save_that_fails_holds_nothing_up(name, stream):
     time.sleep(5)
     is_saving = os.path.getsize(f"{name}.rec") > size
     surveyor.terminate()
-    report, exit_code = finish(surveyor, within=10)
-    assert is_saving and exit_code == -signal.SIGTERM and "Incomplete: 5,099 entries" in report, (name, is_saving, report)
+    finish(surveyor, -signal.SIGTERM, "Incomplete: 5,099 entries", within=10)
+    assert is_saving, name
 
 
 for folder in range(100):

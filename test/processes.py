@@ -6,25 +6,17 @@ import signal
 import subprocess
 import time
 from concurrent.futures import ThreadPoolExecutor
+from functools import partial
 from pathlib import Path
+
+from surveyor import finish, start
 
 PTRACE_SEIZE = 0x4206
 DESCRIPTORS_FOR_ONE_HELPER = 15  # This includes the surveyor's own.
 DESCRIPTORS_FOR_EACH_MORE = 4  # These are three pipes and a pidfd.
 
-
-def start(*options, descriptors=None, **settings):
-    command = [os.environ["PROGRAM"], "top", *options]
-    if descriptors:
-        command = ["sh", "-c", f'ulimit -n {descriptors} && exec "$@"', "sh", *command]
-    return subprocess.Popen(command, stdout=subprocess.PIPE, stderr=subprocess.STDOUT, text=True, **settings)
-
-
-def finish(surveyor, exit_code, *phrases):
-    output = surveyor.communicate(timeout=30)[0]
-    assert surveyor.returncode == exit_code, (surveyor.returncode, output)
-    assert all(phrase in output for phrase in phrases), output
-    return output
+start = partial(start, "top", stderr=subprocess.STDOUT)
+finish = partial(finish, within=30)
 
 
 def wait_for(condition):

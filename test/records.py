@@ -1,32 +1,15 @@
 #!/usr/bin/env python3
 """Keeps, kills and resumes the built program's surveys of real trees."""
 import os
-import re
-import resource
 import signal
 import subprocess
 import time
+from functools import partial
 from pathlib import Path
 
+from surveyor import finish, start, totals
 
-def start(*arguments, file_size=None, cwd=None):
-    limit = None if file_size is None else lambda: resource.setrlimit(resource.RLIMIT_FSIZE, (file_size, file_size))
-    command = [os.environ["PROGRAM"], *arguments]
-    return subprocess.Popen(command, stdout=subprocess.PIPE, stderr=subprocess.STDOUT, text=True, preexec_fn=limit, cwd=cwd)
-
-
-def finish(surveyor, exit_code, *phrases):
-    try:
-        output = surveyor.communicate(timeout=120)[0]
-    finally:
-        surveyor.kill()
-    assert surveyor.returncode == exit_code, (surveyor.returncode, output)
-    assert all(phrase in output for phrase in phrases), output
-    return output
-
-
-def totals(output):
-    return re.search(r"Totals\n(  .*\n)+", output)[0]
+start = partial(start, stderr=subprocess.STDOUT)
 
 
 def any_name_survives():

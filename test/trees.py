@@ -1,18 +1,9 @@
 #!/usr/bin/env python3
 """Surveys real trees with the built program, and compares its totals with find's."""
 import os
-import re
 import subprocess
 
-
-def survey(*arguments):
-    command = [os.environ["PROGRAM"], *arguments]
-    return subprocess.run(command, capture_output=True, encoding="utf-8", timeout=120)
-
-
-def totals(run):
-    section = run.stdout.split("Totals\n")[1]
-    return [int(n.replace(",", "")) for n in re.findall(r"^  [a-z ]+ ([\d,]+)", section, re.M)]
+from surveyor import finish, start, totals
 
 
 def totals_by_find(top):
@@ -23,9 +14,8 @@ def totals_by_find(top):
 
 
 def expect_complete(top, *options):
-    run = survey(*options, "--", top)
-    assert run.returncode == 0, run
-    assert totals(run) == totals_by_find(b"./" + os.fsencode(top)), run
+    report = finish(start(*options, "--", top), 0)
+    assert totals(report) == totals_by_find(b"./" + os.fsencode(top)), report
 
 
 def make_file(path, size=0):
@@ -46,8 +36,8 @@ os.symlink(b"-odd\xfe", "odd")
 expect_complete(b"-odd\xfe")
 expect_complete("odd")
 
-run = survey("odd", "--timeout=2s", "--retries=0", b"--stall=entry=\xff\n")
-assert run.returncode == 1 and "\n  odd/\\xff\\x0a  this entry" in run.stdout, run
+surveyor = start("odd", "--timeout=2s", "--retries=0", b"--stall=entry=\xff\n", stderr=subprocess.DEVNULL)
+finish(surveyor, 1, "\n  odd/\\xff\\x0a  this entry")
 
 # A folder that takes many batches to list, whose first batch is reported by three helpers.
 os.mkdir("wide")
