@@ -37,6 +37,13 @@ pub fn check(top: cli.File, record: Output?, list: Output?) -> Placement {
   claim if succeeds and result.record is some(place) { place.outside.is_about(record, top) }
   claim if succeeds and result.list is some(:outside(outside)) { outside.is_about(list, top) }
 
+  // A list that's spelled inside stops the survey, and isn't just refused at its end.
+  claim if succeeds and list is some(output) {
+    any check_spellings(_, _, here) returned _ {
+      is_inside(output.file.text(), top.text(), here) != true
+    }
+  }
+
   var outputs = List<Output>()
   if record is some(output) { outputs.push(output) }
   if list is some(output) { outputs.push(output) }
